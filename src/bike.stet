@@ -1,0 +1,94 @@
+// The pedals and the gears. The wheel's speed and the gear set the beat, and a stroke is judged by
+// how near to the beat it falls.
+import ./ticks
+import ./wheel { Energy, Stroke }
+
+pub type Foot = left | right
+
+// `ratio` is how many times the wheel turns for each turn of the pedals.
+pub table Gear | ratio: Int {
+  low          | 2
+  middle       | 3
+  high         | 4
+}
+
+// `percent` is the share of a stroke that its timing lets through.
+pub table Timing | percent: Size {
+  on_beat        | 100
+  early          | 40
+  late           | 70
+  wrong_foot     | 0
+}
+
+// How far the pedals have come round since the last stroke. The next one is due at `beat`.
+pub type Phase = Int where 0 <= it <= max_phase
+
+pub const beat = 1000
+pub const leeway = 300
+pub const max_phase = 2 * beat
+
+const full_effort = 70_000
+
+// Cadences, in turns of the pedals a minute. Between these two, the legs fall behind the pedals.
+pub const best_cadence = 80
+const spun_out_cadence = 110
+
+// Below this speed of the wheel the beat slows no further, or a stopped wheel would have none.
+const starting_rpm = 100
+
+pub type Bike {
+  pub readonly gear: Gear = :low,
+  pub readonly last_foot: Foot? = none,
+  pub readonly last_timing: Timing? = none,
+  pub readonly phase: Phase = max_phase,
+}
+
+pub fn Bike.new() -> Bike { Bike {} }
+
+pub fn Bike.shift_up(edit self) {
+  @gear = if @gear is :low { :middle } else { :high }
+}
+
+pub fn Bike.shift_down(edit self) {
+  @gear = if @gear is :high { :middle } else { :low }
+}
+
+pub fn Bike.cadence(self, rpm: Size) -> Size { max(rpm, starting_rpm) / @gear.ratio }
+
+pub fn Bike.is_resting(self) -> Bool { @phase == max_phase }
+
+pub fn Bike.tick(edit self, rpm: Size) {
+  beats_per_minute = 2 * @cadence(rpm)
+  @phase = min(@phase + beat * beats_per_minute / (60 * ticks.per_second), max_phase)
+}
+
+fn Bike.timing(self, foot: Foot) -> Timing {
+  if @last_foot is none { return :on_beat }
+  if @last_foot == some(foot) { return :wrong_foot }
+  if @phase < beat - leeway { :early } else if @phase > beat + leeway { :late } else { :on_beat }
+}
+
+// The part of an effort that's left when the legs have kept up with the pedals.
+fn grip(effort: Energy, cadence: Size) -> Energy {
+  claim result <= effort
+
+  span = spun_out_cadence - best_cadence
+  effort * (spun_out_cadence - cadence).clamp(0, span) / span
+}
+
+pub fn Bike.pedal(edit self, foot: Foot, rpm: Size) -> Stroke {
+  claim @last_foot == some(foot)
+  claim if old @last_foot == some(foot) { result.delivered == 0 }
+
+  timing = @timing(foot)
+
+  // A stroke that's cut short is a smaller one, so pressing keys faster can't add effort.
+  effort = full_effort * min(@phase, beat) / beat
+  timed = effort * timing.percent / 100
+  delivered = grip(timed, @cadence(rpm))
+
+  @last_foot = foot
+  @last_timing = timing
+  @phase = 0
+  Stroke { delivered, off_beat: effort - timed, spun_out: timed - delivered }
+}

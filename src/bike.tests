@@ -1,0 +1,54 @@
+// In low gear at this speed, a beat lasts ten ticks.
+const steady_rpm = 150
+
+fn stroke_after(wait: Int, foot: Foot = :right, rpm: Size = steady_rpm) -> Stroke {
+  var bike = Bike.new()
+  _ = bike.pedal(:left, rpm)
+  for _ in 0..wait { bike.tick(rpm) }
+  bike.pedal(foot, rpm)
+}
+
+// The energy that reaches the wheel in 600 ticks, with a stroke every `interval` ticks.
+fn delivered_at(interval: Int) -> Energy { stroke_after(interval).delivered * 600 / interval }
+
+test "either foot can start, with a full stroke" {
+  var bike = Bike.new()
+  expect bike.pedal(each(Foot.all), 0) == Stroke { delivered: 70_000 }
+}
+
+test "a stroke near the beat loses nothing" {
+  expect stroke_after(7) == Stroke { delivered: 49_000 }
+  expect stroke_after(each(10..=13)) == Stroke { delivered: 70_000 }
+}
+
+test "an early or a late stroke wastes effort" {
+  expect stroke_after(6) == Stroke { delivered: 16_800, off_beat: 25_200 }
+  expect stroke_after(14) == Stroke { delivered: 49_000, off_beat: 21_000 }
+}
+
+test "the same foot twice wastes the whole stroke" {
+  expect stroke_after(10, :left) == Stroke { delivered: 0, off_beat: 70_000 }
+}
+
+test "no pace delivers more than the beat, and mashing delivers under half" {
+  expect delivered_at(each(1..40)) <= delivered_at(10)
+  for interval in 1..=6 { expect delivered_at(interval) < delivered_at(10) / 2 }
+}
+
+test "the legs fall behind pedals that spin too fast" {
+  expect stroke_after(8, rpm: 190) == Stroke { delivered: 35_000, spun_out: 35_000 }
+  expect stroke_after(7, rpm: 220) == Stroke { delivered: 0, spun_out: 70_000 }
+}
+
+test "a higher gear slows the beat, and the gears stop at each end" {
+  var bike = Bike.new()
+  for cadence in [80, 60, 60] {
+    bike.shift_up()
+    expect bike.cadence(240) == cadence
+  }
+
+  for cadence in [80, 120, 120] {
+    bike.shift_down()
+    expect bike.cadence(240) == cadence
+  }
+}
