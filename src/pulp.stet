@@ -1,0 +1,58 @@
+// Ground apples: how much juice they can give, and how fast.
+
+// In milliliters.
+pub type Juice = Int where it >= 0
+
+// In pascals.
+pub type Pressure = Int where it >= 0
+
+// From barely crushed, at 0, to a smooth purée.
+pub type Fineness = Int where 0 <= it <= finest
+
+pub const finest = 100
+
+// A batch is one crate of apples.
+pub const crate_juice = 3000
+
+// A press can get at the `free` juice. The `bound` juice is in cells that grinding didn't break.
+pub data Pulp { fineness: Fineness, free: Juice, bound: Juice }
+
+pub fn available_juice(fineness: Fineness) -> Juice { crate_juice * (400 + 5 * fineness) / 1000 }
+
+pub fn Pulp.of_crate(fineness: Fineness) -> Pulp {
+  claim result.fineness == fineness and result.free == available_juice(fineness)
+  claim result.free + result.bound == crate_juice
+
+  free = available_juice(fineness)
+  Pulp { fineness, free, bound: crate_juice - free }
+}
+
+pub fn Pulp.juice(self) -> Juice { @free + @bound }
+
+fn resistance(fineness: Fineness) -> Int { 30_000 + 450 * fineness + 8 * fineness * fineness }
+
+// In microliters a tick.
+pub fn Pulp.flow(self, pressure: Pressure) -> Int {
+  claim result >= 0
+  claim if pressure == 0 { result == 0 }
+
+  @free * pressure / resistance(@fineness)
+}
+
+pub proof fn finer_pulp_has_more_to_give(coarser: Fineness, finer: Fineness) {
+  require coarser < finer
+
+  claim Pulp.of_crate(coarser).free < Pulp.of_crate(finer).free
+}
+
+pub proof fn finer_pulp_drains_no_faster(coarser: Pulp, finer: Pulp, pressure: Pressure) {
+  require coarser.fineness <= finer.fineness and coarser.free == finer.free
+
+  claim finer.flow(pressure) <= coarser.flow(pressure)
+}
+
+pub proof fn more_pressure_drains_no_slower(pulp: Pulp, lower: Pressure, higher: Pressure) {
+  require lower <= higher
+
+  claim pulp.flow(lower) <= pulp.flow(higher)
+}
