@@ -1,0 +1,115 @@
+// The press. Its screw raises the pressure, and draining lowers it. A ratchet holds the screw, so
+// juice goes on running while the belt is away.
+import ./pulp { Juice, Pressure, Pulp }
+import ./ticks
+import ./wheel { Energy }
+
+// The cloth can stand this much pressure for ever. Any more strains it.
+pub const safe_pressure = 300_000
+
+// Each tick in the red adds the excess pressure to the strain.
+pub const bursting_strain = 1_200_000
+const strain_recovery = 10_000
+pub const mending_ticks = 5 * ticks.per_second
+
+// Pascals gained in a tick for each rpm, and lost for each milliliter that drains.
+const rise_per_rpm = 12
+const relief_per_milliliter = 300
+
+// The pulp also settles, which takes one part in this many off the pressure in each tick.
+const settling = 600
+
+// A pascal costs (pressure + screw_drag) / leverage millijoules, so a tight press is harder to
+// turn.
+const screw_drag = 100_000
+const leverage = 200_000
+
+// Progress toward the next whole milliliter, in microliters.
+type Seepage = Int where 0 <= it < 1000
+
+pub type Press {
+  pub readonly pulp: Pulp? = none,
+  pub readonly pressure: Pressure = 0,
+  pub readonly strain: Size = 0,
+  // The ticks until a burst cloth has been replaced.
+  pub readonly mending: Size = 0,
+  pub readonly bursts: Size = 0,
+  seepage: Seepage = 0,
+}
+
+pub data Outflow { drained: Juice = 0, sprayed: Juice = 0 }
+
+pub fn Press.new() -> Press { Press {} }
+
+pub fn Press.juice(self) -> Juice {
+  if @pulp is some(batch) { batch.juice() } else { 0 }
+}
+
+// In milliliters a second.
+pub fn Press.flow(self) -> Int {
+  batch = @pulp else return 0
+  batch.flow(@pressure) * ticks.per_second / 1000
+}
+
+pub fn Press.is_in_the_red(self) -> Bool { @pressure > safe_pressure }
+
+fn Press.can_squeeze(self) -> Bool { @pulp is not none and @mending == 0 }
+
+// Replaces the pulp, and returns the juice that was left in the old batch.
+pub fn Press.load(edit self, batch: Pulp) -> Juice {
+  left = @juice()
+  self = Press { pulp: batch, mending: @mending, bursts: @bursts }
+  left
+}
+
+// What the screw draws in a tick. With nothing to squeeze, it runs light.
+pub fn Press.demand(self, rpm: Size) -> Energy {
+  if @can_squeeze() { rpm * rise_per_rpm * (@pressure + screw_drag) / leverage } else { 2 * rpm }
+}
+
+// Returns how much of the energy did any good.
+pub fn Press.squeeze(edit self, energy: Energy) -> Energy {
+  claim result <= energy
+  claim old @pressure <= @pressure <= old @pressure + 2 * result
+
+  if not @can_squeeze() { return 0 }
+  @pressure += energy * leverage / (@pressure + screw_drag)
+  energy
+}
+
+pub fn Press.tick(edit self) -> Outflow {
+  claim @juice() + result.drained + result.sprayed == (old self).juice()
+  claim @pressure <= old @pressure
+  claim if old @pressure == 0 { result.drained == 0 }
+  claim if old @pressure <= safe_pressure { @bursts == old @bursts and result.sprayed == 0 }
+  claim if old @pressure > safe_pressure { @strain > old @strain or @bursts == old @bursts + 1 }
+
+  if @mending > 0 { @mending -= 1 }
+  if @is_in_the_red() {
+    @strain += @pressure - safe_pressure
+    if @strain >= bursting_strain { return Outflow { sprayed: @burst() } }
+  } else {
+    @strain = max(@strain - strain_recovery, 0)
+  }
+
+  Outflow { drained: @drain() }
+}
+
+// Returns the juice that sprays out, which is half of what could still have been pressed.
+fn Press.burst(edit self) -> Juice {
+  self = Press { pulp: @pulp, mending: mending_ticks, bursts: @bursts + 1 }
+  edit batch = @pulp else return 0
+  sprayed = batch.free / 2
+  batch.free -= sprayed
+  sprayed
+}
+
+fn Press.drain(edit self) -> Juice {
+  edit batch = @pulp else return 0
+  microliters = @seepage + batch.flow(@pressure)
+  drained = min(microliters / 1000, batch.free)
+  @seepage = microliters % 1000
+  batch.free -= drained
+  @pressure = max(@pressure - drained * relief_per_milliliter - @pressure.ceil_div(settling), 0)
+  drained
+}
