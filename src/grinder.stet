@@ -21,7 +21,7 @@ pub fn Grinder.fineness(self) -> Fineness? {
 
 // What the grinder draws in a tick. An empty one runs light.
 pub fn Grinder.demand(self, rpm: Size) -> Energy {
-  if @crates == 0 { 2 * rpm } else { 4 * rpm + rpm * rpm / 20 }
+  if @crates == 0 { 2 * rpm } else { 4 * rpm + rpm * rpm / 24 }
 }
 
 // Returns how much of the energy did any good.

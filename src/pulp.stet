@@ -14,8 +14,10 @@ pub const finest = 100
 // A batch is one crate of apples.
 pub const crate_juice = 3000
 
+pub type BatchJuice = Int where 0 <= it <= crate_juice
+
 // A press can get at the `free` juice. The `bound` juice is in cells that grinding didn't break.
-pub data Pulp { fineness: Fineness, free: Juice, bound: Juice }
+pub data Pulp { fineness: Fineness, free: BatchJuice, bound: BatchJuice }
 
 pub fn available_juice(fineness: Fineness) -> Juice { crate_juice * (400 + 5 * fineness) / 1000 }
 

@@ -1,0 +1,90 @@
+import ./ticks
+
+// Pedals on the beat.
+fn Mill.ride(edit self, seconds: Int) {
+  for _ in 0..seconds * ticks.per_second {
+    if @bike.phase >= bike.beat {
+      @act(:pedal(if @bike.last_foot == :left { :right } else { :left }))
+    }
+
+    @tick()
+  }
+}
+
+fn Mill.rest(edit self, seconds: Int) {
+  for _ in 0..seconds * ticks.per_second { @tick() }
+}
+
+test "nothing happens without pedaling" (actions: List<Action>) {
+  var mill = Mill.new(2)
+  for action in actions {
+    if action is not :pedal(_) { mill.act(action) }
+    mill.tick()
+  }
+
+  expect mill.grinder == Grinder.new(2) and mill.jug == 0 and mill.wheel.stored == 0
+}
+
+test "the wheel goes on grinding after the rider stops, until it's empty" {
+  var mill = Mill.new(1)
+  mill.ride(3)
+  work = mill.grinder.work
+  stored = mill.wheel.stored
+  mill.rest(60)
+  expect mill.wheel.stored == 0
+  expect work + stored / 2 < mill.grinder.work < work + stored
+}
+
+test "shifting up as the wheel speeds up grinds more than staying in any one gear" {
+  var shifting = Mill.new(9), fixed = Mill.new(9)
+  for _ in 0..each(0..3) { fixed.act(:shift_up) }
+  for second in 1..=60 {
+    shifting.ride(1)
+    fixed.ride(1)
+    if shifting.bike.cadence(shifting.wheel.rpm()) > bike.best_cadence { shifting.act(:shift_up) }
+    if second % 10 == 0 {
+      shifting.act(:load_press)
+      fixed.act(:load_press)
+    }
+  }
+
+  expect shifting.wheel.worked > fixed.wheel.worked * 11 / 10
+}
+
+test "whole apples can't be loaded, so a second Enter doesn't throw out the batch" {
+  var mill = Mill.new(2)
+  mill.ride(12)
+  mill.act(:load_press)
+  mill.act(:load_press)
+  expect mill.grinder.crates == 1 and mill.press.juice() == 3000 and mill.discarded == 0
+}
+
+test "one batch drains, at its own fineness, while the next is ground" {
+  var mill = Mill.new(2)
+  mill.ride(20)
+  fineness = mill.grinder.fineness()
+  mill.act(:load_press)
+  mill.act(:throw_belt)
+  mill.ride(5)
+  mill.act(:throw_belt)
+  jug = mill.jug
+  mill.ride(10)
+  expect mill.jug > jug + cup and mill.grinder.work > 0
+  expect mill.press.pulp?.fineness == fineness
+}
+
+test "a full jug overflows, and pours only full cups" {
+  var mill = Mill.new(3)
+  for _ in 0..3 {
+    mill.ride(14)
+    mill.act(:load_press)
+    mill.act(:throw_belt)
+    mill.ride(7)
+    mill.act(:throw_belt)
+  }
+
+  expect mill.jug == 2000 and mill.spilled > 0 and mill.press.bursts == 0
+  for _ in 0..8 { expect mill.pour_cup() }
+  mill.tick()
+  expect mill.jug > 0 and not mill.pour_cup() and mill.served == 2000
+}
