@@ -1,0 +1,56 @@
+// The customers who are waiting for juice.
+import random
+
+pub type Order = Int where 1 <= it <= 3
+
+// `number` is their place among the round's arrivals, and `patience` is the ticks until they leave.
+pub data Customer { number: Size, cups_wanted: Order, patience: Int }
+
+pub type Line {
+  pub readonly waiting: List<Customer> = [],
+  pub readonly arrivals: Size = 0,
+  pub readonly satisfied: Size = 0,
+  pub readonly cups_served: Size = 0,
+  orders: List<Order> = [],
+  rng: random.Rng,
+}
+
+pub fn Line.new(rng: random.Rng) -> Line { Line { rng } }
+
+// Every three customers order six cups between them, so luck doesn't decide a round.
+fn Line.next_order(edit self) -> Order {
+  if @orders.is_empty() {
+    @orders = [1, 2, 3]
+    @rng.shuffle(edit @orders)
+  }
+
+  @orders.remove(0)
+}
+
+pub fn Line.add_customer(edit self, patience: Int) {
+  cups_wanted = @next_order()
+  @waiting.push(Customer { number: @arrivals, cups_wanted, patience })
+  @arrivals += 1
+}
+
+pub fn Line.tick(edit self) {
+  for edit customer in @waiting { customer.patience -= 1 }
+  @waiting.retain(customer => customer.patience > 0)
+}
+
+// Hands one cup to the customer at the front.
+pub fn Line.serve(edit self) {
+  proved require not @waiting.is_empty()
+
+  claim @cups_served == old @cups_served + 1
+  claim @waiting.sum(customer => customer.cups_wanted)
+    == (old @waiting).sum(customer => customer.cups_wanted) - 1
+
+  @cups_served += 1
+  if @waiting[0].cups_wanted > 1 {
+    @waiting[0].cups_wanted -= 1
+  } else {
+    @waiting.remove(0)
+    @satisfied += 1
+  }
+}

@@ -1,0 +1,29 @@
+fn line_of(patiences: [Int], seed: Int = 1) -> Line {
+  var line = Line.new(random.new(seed))
+  for patience in patiences { line.add_customer(patience) }
+  line
+}
+
+test "every three customers want six cups" (seed: Int) {
+  for group in line_of([9; 6], seed).waiting.chunks(3) {
+    expect group.sum(customer => customer.cups_wanted) == 6
+  }
+}
+
+test "the first customer gets their whole order before the next gets any" (seed: Int) {
+  var line = line_of([9, 9], seed)
+  first = line.waiting[0]
+  second = line.waiting[1]
+  for _ in 0..first.cups_wanted { line.serve() }
+  expect line.waiting == [second]
+  expect line.satisfied == 1 and line.cups_served == first.cups_wanted
+}
+
+test "customers leave when their patience runs out" {
+  var line = line_of([2, 2, 3])
+  line.tick()
+  expect line.waiting.size == 3
+
+  line.tick()
+  expect line.waiting.map(customer => customer.number) == [2] and line.satisfied == 0
+}
