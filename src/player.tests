@@ -1,0 +1,55 @@
+// A player for the tests. It goes by what the screen's gauges show.
+import ./bike
+import ./mill { Action, Machine, Mill }
+import ./press
+import ./pulp { Fineness }
+import ./round { Round, Stage }
+
+pub data Player {
+  fineness: Fineness,
+  // It throws a batch out once this little of its juice can still be pressed.
+  dregs: Int = 300,
+  // The phase at which it makes a stroke.
+  stroke_at: Int = bike.beat - 100,
+  changes_gear: Bool = true,
+  watches_pressure: Bool = true,
+}
+
+fn Player.has_batch_ready(self, mill: Mill) -> Bool {
+  mill.grinder.fineness() is some(fineness) and fineness >= @fineness
+}
+
+fn Player.wanted_belt(self, mill: Mill) -> Machine {
+  if mill.press.pulp is none or mill.press.mending > 0 { return :grinder }
+  if @is_batch_spent(mill) and mill.grinder.crates > 0 { return :grinder }
+  if not @watches_pressure { return :press }
+
+  percent = mill.press.pressure * 100 / press.safe_pressure
+  if percent >= 95 { :grinder } else if percent < 50 { :press } else { mill.belt }
+}
+
+fn Player.is_batch_spent(self, mill: Mill) -> Bool { (mill.press.pulp?.free else 0) <= @dregs }
+
+pub fn Player.actions(self, mill: Mill) -> List<Action> {
+  var actions = List<Action>()
+  if mill.bike.phase >= @stroke_at {
+    actions.push(:pedal(if mill.bike.last_foot == :left { :right } else { :left }))
+  }
+
+  cadence = mill.bike.cadence(mill.wheel.rpm())
+  if @changes_gear and cadence > 85 { actions.push(:shift_up) }
+  if @changes_gear and cadence < 52 { actions.push(:shift_down) }
+  if @has_batch_ready(mill) and @is_batch_spent(mill) { actions.push(:load_press) }
+  if @wanted_belt(mill) != mill.belt { actions.push(:throw_belt) }
+  actions
+}
+
+pub fn Player.play(self, stage: Stage, ticks: Int = round.length, seed: u64 = 1) -> Round {
+  var played = Round.new(stage, seed)
+  for _ in 0..ticks {
+    for action in @actions(played.mill) { played.act(action) }
+    played.tick()
+  }
+
+  played
+}

@@ -1,0 +1,55 @@
+// One round of the fair: the mill and its customers, against the clock.
+import random
+import ./line { Line }
+import ./mill { Action, Mill, cup }
+import ./ticks
+
+pub const length = 120 * ticks.per_second
+
+// A cup can be poured once in this many ticks.
+const pouring_interval = 10
+
+// `gap` is the seconds between customers, and `patience` the seconds that each will wait.
+pub table Stage | title: Str       | crates: Size | gap: Int | patience: Int {
+  morning       | "Morning stroll" | 3            | 6        | 45
+  noon          | "Noon rush"      | 8            | 4        | 25
+  evening       | "Last apples"    | 2            | 7        | 60
+}
+
+pub type Round {
+  pub readonly stage: Stage,
+  pub readonly mill: Mill,
+  pub readonly line: Line,
+  pub readonly elapsed: Size = 0,
+}
+  // Every cup that a customer gets is a full one, and none is poured for nobody.
+  claim @mill.served == @line.cups_served * cup
+  claim @mill.crates_delivered == @stage.crates
+
+pub fn Round.new(stage: Stage, seed: u64) -> Round {
+  Round { stage, mill: Mill.new(stage.crates), line: Line.new(random.new(seed)) }
+}
+
+pub fn Round.is_over(self) -> Bool { @elapsed >= length }
+
+pub fn Round.seconds_left(self) -> Int { ticks.to_seconds(length - @elapsed) }
+
+pub fn Round.act(edit self, action: Action) {
+  if not @is_over() { @mill.act(action) }
+}
+
+pub fn Round.tick(edit self) {
+  if @is_over() { return }
+
+  @mill.tick()
+  @line.tick()
+  if @elapsed % (@stage.gap * ticks.per_second) == 0 {
+    @line.add_customer(@stage.patience * ticks.per_second)
+  }
+
+  if @elapsed % pouring_interval == 0 and not @line.waiting.is_empty() {
+    if @mill.pour_cup() { @line.serve() }
+  }
+
+  @elapsed += 1
+}
