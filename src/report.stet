@@ -1,0 +1,82 @@
+// What a round came to.
+import ./mill { cup }
+import ./pulp { Juice, crate_juice }
+import ./round { Round, Stage }
+import ./wheel { Energy, Waste }
+
+// From worst to best.
+pub type Ribbon = white | red | blue
+
+pub table cups_for(stage: Stage, ribbon: Ribbon) -> Int {
+  :morning | :white => 9
+  :morning | :red   => 15
+  :morning | :blue  => 20
+  :noon    | :white => 15
+  :noon    | :red   => 23
+  :noon    | :blue  => 31
+  :evening | :white => 10
+  :evening | :red   => 14
+  :evening | :blue  => 17
+}
+
+pub fn ribbon_won(stage: Stage, cups: Int) -> Ribbon? {
+  for ribbon in reverse Ribbon.all {
+    if cups >= cups_for(stage, ribbon) { return ribbon }
+  }
+
+  none
+}
+
+pub data JuiceAccount {
+  served: Juice,
+  stored: Juice,
+  spilled: Juice,
+  in_pulp: Juice,
+  in_apples: Juice,
+}
+
+pub fn JuiceAccount.total(self) -> Juice { @served + @stored + @spilled + @in_pulp + @in_apples }
+
+pub data EffortAccount { worked: Energy, in_wheel: Energy, wasted: Waste }
+
+pub fn EffortAccount.total(self) -> Energy { @worked + @in_wheel + @wasted.total() }
+
+pub data Report {
+  stage: Stage,
+  cups: Size,
+  customers: Size,
+  satisfied: Size,
+  bursts: Size,
+  juice: JuiceAccount,
+  effort: EffortAccount,
+}
+
+pub fn Report.new(played: Round) -> Report {
+  claim result.cups == played.line.cups_served and result.juice.served == result.cups * cup
+  claim result.juice.total() == played.stage.crates * crate_juice
+  claim result.effort.total() == played.mill.wheel.pedaled
+
+  // The crate in the grinder counts as pulp once it's crushed.
+  in_grinder = if played.mill.grinder.fineness() is none { 0 } else { crate_juice }
+  Report {
+    stage: played.stage,
+    cups: played.line.cups_served,
+    customers: played.line.arrivals,
+    satisfied: played.line.satisfied,
+    bursts: played.mill.press.bursts,
+    juice: JuiceAccount {
+      served: played.mill.served,
+      stored: played.mill.jug,
+      spilled: played.mill.spilled,
+      in_pulp: played.mill.discarded + played.mill.press.juice() + in_grinder,
+      in_apples: played.mill.grinder.crates * crate_juice - in_grinder,
+    },
+    effort: EffortAccount {
+      worked: played.mill.wheel.worked,
+      in_wheel: played.mill.wheel.stored,
+      wasted: played.mill.wheel.waste,
+    },
+  }
+}
+
+pub fn Report.ribbon(self) -> Ribbon? { ribbon_won(@stage, @cups) }

@@ -1,0 +1,57 @@
+import ./mill { Action }
+import ./player { Player }
+
+test "an idle round leaves all of the juice in the apples" {
+  report = Report.new(Round.new(:evening, 1))
+  expect report.juice
+    == JuiceAccount { served: 0, stored: 0, spilled: 0, in_pulp: 0, in_apples: 6000 }
+  expect report.effort.total() == 0 and report.ribbon() is none
+}
+
+test "a crushed batch in the grinder counts as pulp" {
+  report = Report.new(Player { fineness: 100 }.play(:morning, ticks: 400))
+  expect report.juice.in_pulp == 3000 and report.juice.in_apples == 6000
+}
+
+test "a ribbon is won on reaching its number of cups" {
+  ribbons = [8, 9, 14, 15, 19, 20].map(cups => ribbon_won(:morning, cups)?.name else "none")
+  expect ribbons.join(" ") == "none white white red red blue"
+}
+
+test "every blue ribbon can be won" {
+  (stage, player) = each(
+    (Stage.morning, Player { fineness: 55, dregs: 350 }),
+    (Stage.noon, Player { fineness: 30, dregs: 700 }),
+    (Stage.evening, Player { fineness: 80, dregs: 400 }),
+  )
+  expect Report.new(player.play(stage, seed: each(1, 2, 3))).ribbon() == :blue
+}
+
+test "each bad habit shows in its own line of the report" {
+  good = Player { fineness: 50, dregs: 600 }
+  usual = Report.new(good.play(:noon))
+  expect usual.effort.wasted.off_beat == 0 and usual.juice.spilled == 0
+
+  mashing = Report.new(Player { ..good, stroke_at: 300 }.play(:noon))
+  expect mashing.effort.wasted.off_beat > mashing.effort.total() / 2
+
+  one_gear = Report.new(Player { ..good, changes_gear: false }.play(:noon))
+  expect one_gear.effort.wasted.spun_out > 2 * usual.effort.wasted.spun_out
+
+  dawdling = Report.new(Player { ..good, dregs: 50 }.play(:noon))
+  expect dawdling.effort.wasted.idling > 2 * usual.effort.wasted.idling
+
+  rash = Report.new(Player { ..good, watches_pressure: false }.play(:noon))
+  expect rash.bursts > 0 and rash.juice.spilled > 1000
+}
+
+test "the accounts add up, whatever is done in the middle of a round" (moves: List<(Action, u8)>) {
+  var played = Player { fineness: 30 }.play(:morning, ticks: 600)
+  for (action, wait) in moves {
+    played.act(action)
+    for _ in 0..wait { played.tick() }
+    report = Report.new(played)
+    expect report.juice.total() == 9000 and report.juice.served == 250 * report.cups
+    expect report.effort.total() == played.mill.wheel.pedaled
+  }
+}
