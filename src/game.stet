@@ -1,0 +1,65 @@
+// A day at the fair: its rounds, and the screens between them.
+import random
+import ./mill { Action }
+import ./report { Report }
+import ./round { Round, Stage }
+
+pub type Screen = title | briefing | playing | paused | report | results
+
+pub type Game {
+  pub readonly screen: Screen = :title,
+  pub readonly round: Round,
+  // The reports of the rounds that the player has moved on from.
+  pub readonly reports: List<Report> = [],
+  rng: random.Rng,
+}
+
+pub fn Game.new(seed: Int) -> Game {
+  var rng = random.new(seed)
+  first = Round.new(:morning, rng.next())
+  Game { round: first, rng }
+}
+
+pub fn Game.act(edit self, action: Action) {
+  if @screen is :playing { @round.act(action) }
+}
+
+pub fn Game.tick(edit self) {
+  if @screen is not :playing { return }
+  @round.tick()
+  if @round.is_over() { @screen = :report }
+}
+
+pub fn Game.pause(edit self) {
+  if @screen is :playing { @screen = :paused }
+}
+
+// Leaves a screen that's waiting for the player.
+pub fn Game.proceed(edit self) {
+  match @screen {
+    :title => @screen = :briefing
+    :briefing | :paused => @screen = :playing
+    :playing => {}
+    :report => {
+      @reports.push(Report.new(@round))
+      if Stage.all.get(Int(@round.stage) + 1) is some(next) {
+        @brief(next)
+      } else {
+        @screen = :results
+      }
+    }
+    :results => {
+      @reports.clear()
+      @brief(:morning)
+    }
+  }
+}
+
+pub fn Game.retry(edit self) {
+  if @screen is :paused | :report { @brief(@round.stage) }
+}
+
+fn Game.brief(edit self, stage: Stage) {
+  @round = Round.new(stage, @rng.next())
+  @screen = :briefing
+}
