@@ -4,6 +4,7 @@ import ./ticks
 import ./wheel { Energy, Stroke }
 
 pub type Foot = left | right
+pub type Shift = up | down
 
 // `ratio` is how many times the wheel turns for each turn of the pedals.
 pub table Gear | ratio: Int {
@@ -54,6 +55,13 @@ pub fn Bike.shift_down(edit self) {
 }
 
 pub fn Bike.cadence(self, rpm: Size) -> Size { max(rpm, starting_rpm) / @gear.ratio }
+
+// The change of gear that would put clearly more power into the wheel, if there is one.
+pub fn Bike.suggested_shift(self, rpm: Size) -> Shift? {
+  if @gear is not :high and @cadence(rpm) > best_cadence + 10 { return :up }
+  if @gear is not :low and @cadence(rpm) < best_cadence - 30 { return :down }
+  none
+}
 
 pub fn Bike.is_resting(self) -> Bool { @phase == max_phase }
 
