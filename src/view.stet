@@ -4,7 +4,9 @@ import extra/tui { Frame }
 import ./dashboard
 import ./game { Game, Screen }
 import ./mill { Action }
+import ./pages
 import ./paint
+import ./report { Report }
 import ./ticks
 
 table action_for(key: tui.Key) -> Action? {
@@ -77,8 +79,17 @@ fn handle_key(edit state: Game, key: tui.Key) -> Bool {
 
 fn draw(state: Game) -> Frame {
   var frame = paint.blank_screen()
-  dashboard.draw_score(edit frame, state.round)
-  dashboard.draw_gauges(edit frame, state.round.mill)
+  match state.screen {
+    :title => pages.draw_instructions(edit frame)
+    :briefing => pages.draw_briefing(edit frame, state.round.stage)
+    :playing | :paused => {
+      dashboard.draw_score(edit frame, state.round)
+      dashboard.draw_gauges(edit frame, state.round.mill)
+    }
+    :report => pages.draw_report(edit frame, Report.new(state.round))
+    :results => pages.draw_results(edit frame, state.reports)
+  }
+
   paint.write_centered(edit frame, paint.rows - 1, key_help(state.screen), paint.gray)
   frame
 }

@@ -36,7 +36,7 @@ fn after_keys(keys: Str) -> Tester {
 test "the clock starts at the first stroke" {
   var tester = after_keys("\r\r ")
   tester.wait(1s)
-  expect tester.screen().contains("2:00")
+  expect tester.screen().contains("Round 1") and tester.state.round.elapsed == 0
 
   tester.press(left)
   tester.wait(1s)
@@ -98,4 +98,27 @@ test "a screen of any size can be drawn" (columns: u8, rows: u8) {
   var tester = after_keys("\rf")
   tester.session.resize((Int(columns), Int(rows)))
   expect tester.screen().contains("Pedals") == (columns >= 80 and rows >= 24)
+}
+
+test "keys lead through a whole day, and late strokes don't dismiss a report" {
+  var tester = Tester.new()
+  expect tester.screen().contains("How to work the mill")
+  tester.press("\r")
+  for number in 1..=3 {
+    expect tester.screen().contains("Round {number} of 3")
+    tester.press("f")
+    while tester.state.screen is :playing { tester.state.tick() }
+    tester.press("fjdk \r{left}{right}{up}{down}")
+    expect tester.screen().contains("Cups served")
+    tester.press("n")
+  }
+
+  expect tester.screen().contains("You served 0 cups")
+  tester.press("\r")
+  expect tester.screen().contains("Round 1 of 3")
+}
+
+test "R restarts a round only from a pause" {
+  expect after_keys("\rfr").state.screen is :playing
+  expect after_keys("\rfpr").state.screen is :briefing
 }

@@ -1,0 +1,163 @@
+// The screens between rounds.
+import extra/tui { Color, Frame }
+import ./paint {
+  Area, amber, bar, cream, gray, green, milliliters, red, slate, tan, write, write_centered,
+}
+import ./report { EffortAccount, JuiceAccount, Report, Ribbon }
+import ./round { Stage }
+import ./wheel { Energy }
+
+// This takes the place of the gauges.
+const notice = Area { column: 0, row: 15, width: paint.columns, height: 8 }
+
+const instructions: [(Str, Str); 6] = [
+  ("← → or F J", "Pedal with each foot in turn, as the marker reaches the green."),
+  ("↓ ↑ or D K", "Change gear. The beat quickens with the wheel, until you shift."),
+  ("Space", "Throw the belt between the grinder and the press."),
+  ("Enter", "Load the press with fresh pulp, and throw out the old."),
+  ("", "Fine pulp gives more juice, but drains slowly. Squeeze it too"),
+  ("", "fast, and the cloth bursts. A tight press drips by itself."),
+]
+
+table story(stage: Stage) -> [Str; 2] {
+  :morning => ["The gates are open, and nobody's in a hurry.", "Try a medium grind. Tighten the press, then grind more while it drips."]
+  :noon    => ["The band has stopped, and everyone's thirsty at once.", "Apples are plentiful and time isn't. Grind coarse, and don't wait for dregs."]
+  :evening => ["The lanterns are lit, and the cart is nearly empty.", "Every drop counts now. Grind fine, and press gently."]
+}
+
+table ribbon_color(ribbon: Ribbon?) -> Color {
+  none         => gray
+  some(:white) => cream
+  some(:red)   => red
+  some(:blue)  => paint.blue
+}
+
+fn ribbon_name(ribbon: Ribbon?) -> Text {
+  if ribbon is some(won) { "★ {won.name} ribbon" } else { "no ribbon" }
+}
+
+pub fn draw_instructions(edit frame: Frame) {
+  write_centered(edit frame, 0, "P E D A L   P O W E R   C I D E R", amber)
+  paint.panel(edit frame, notice, "How to work the mill", slate)
+  for index, (keys, meaning) in instructions {
+    write(edit frame, 2, notice.row + 1 + index, keys, amber)
+    write(
+      edit frame,
+      15,
+      notice.row + 1 + index,
+      meaning,
+      if keys.is_empty() { tan } else { cream },
+    )
+  }
+}
+
+pub fn draw_briefing(edit frame: Frame, stage: Stage) {
+  write_centered(edit frame, 0, "Round {Int(stage) + 1} of {Stage.all.size}", amber)
+  paint.panel(edit frame, notice, stage.title, slate)
+  for index, line in story(stage) { write(edit frame, 2, notice.row + 1 + index, line) }
+
+  write(
+    edit frame,
+    2,
+    notice.row + 4,
+    "You have {stage.crates} crates. Customers will wait {stage.patience} seconds.",
+    tan,
+  )
+  for index, ribbon in Ribbon.all {
+    goal = "{ribbon_name(ribbon)}: {report.cups_for(stage, ribbon)} cups"
+    write(edit frame, 2 + 26 * index, notice.row + 6, goal, ribbon_color(ribbon))
+  }
+}
+
+pub fn draw_report(edit frame: Frame, outcome: Report) {
+  write_centered(edit frame, 1, "{outcome.stage.title}: time's up!", amber)
+  write_centered(edit frame, 2, ribbon_name(outcome.ribbon()), ribbon_color(outcome.ribbon()))
+
+  headlines: [(Str, Text); 5] = [
+    ("Cups served", "{outcome.cups}"),
+    ("Juice left in the pulp", milliliters(outcome.juice.in_pulp)),
+    ("Effort wasted", wasted_effort(outcome.effort)),
+    ("Orders filled", "{outcome.satisfied} of {outcome.customers}"),
+    ("Cloths burst", "{outcome.bursts}"),
+  ]
+  for index, (label, value) in headlines {
+    write_centered(edit frame, 4 + index, label.pad_end(24) + value.pad_start(14))
+  }
+
+  draw_juice(edit frame, outcome.juice)
+  draw_effort(edit frame, outcome.effort)
+}
+
+type Share { label: Str, amount: Int, color: Color }
+
+fn draw_juice(edit frame: Frame, juice: JuiceAccount) {
+  shares = [
+    Share { label: "Served", amount: juice.served, color: green },
+    Share { label: "In the jug", amount: juice.stored, color: amber },
+    Share { label: "Spilled", amount: juice.spilled, color: red },
+    Share { label: "In the pulp", amount: juice.in_pulp, color: tan },
+    Share { label: "Not crushed", amount: juice.in_apples, color: gray },
+  ]
+  draw_account(edit frame, 0, "The apples held", shares, amount => milliliters(amount))
+}
+
+fn draw_effort(edit frame: Frame, effort: EffortAccount) {
+  shares = [
+    Share { label: "Put to work", amount: effort.worked, color: green },
+    Share { label: "In the wheel", amount: effort.in_wheel, color: amber },
+    Share { label: "Off the beat", amount: effort.wasted.off_beat, color: red },
+    Share { label: "Spinning out", amount: effort.wasted.spun_out, color: red },
+    Share { label: "Idle machine", amount: effort.wasted.idling, color: red },
+    Share { label: "Friction", amount: effort.wasted.friction, color: red },
+  ]
+  draw_account(edit frame, 40, "You pedaled", shares, amount => kilojoules(amount))
+}
+
+fn draw_account(
+  edit frame: Frame,
+  column: Int,
+  title: Str,
+  shares: [Share],
+  format: fn(Int) -> Text,
+) {
+  total = shares.sum(share => share.amount)
+  area = Area { column, row: 11, width: 40, height: 10 }
+  paint.panel(edit frame, area, "{title} {format(total)}", slate)
+  for index, share in shares {
+    row = area.row + 2 + index
+    write(edit frame, column + 2, row, share.label.pad_end(12) + format(share.amount).pad_start(10))
+    if total > 0 {
+      write(edit frame, column + 25, row, bar(share.amount, total, 13), share.color)
+    }
+  }
+}
+
+pub fn draw_results(edit frame: Frame, reports: [Report]) {
+  write_centered(edit frame, 3, "The fair is over", amber)
+  paint.panel(edit frame, Area { column: 1, row: 5, width: 78, height: 11 }, "Your day", slate)
+  write(edit frame, 4, 7, results_row("", "Cups", "Left in pulp", "Effort wasted"), gray)
+  for index, outcome in reports {
+    row = 9 + 2 * index
+    in_pulp = milliliters(outcome.juice.in_pulp)
+    wasted = wasted_effort(outcome.effort)
+    write(edit frame, 4, row, results_row(outcome.stage.title, "{outcome.cups}", in_pulp, wasted))
+    write(edit frame, 62, row, ribbon_name(outcome.ribbon()), ribbon_color(outcome.ribbon()))
+  }
+
+  cups = reports.sum(outcome => outcome.cups)
+  write_centered(edit frame, 17, "You served {cups.with_noun("cup", "cups")} today.")
+  if reports.all(outcome => outcome.ribbon() == :blue) {
+    write_centered(edit frame, 19, "★ ★ ★  Best in show  ★ ★ ★", paint.blue)
+  }
+}
+
+fn results_row(stage: Str, cups: Str, in_pulp: Str, wasted: Str) -> Text {
+  stage.pad_end(16) + cups.pad_start(5) + in_pulp.pad_start(16) + wasted.pad_start(17)
+}
+
+fn kilojoules(energy: Energy) -> Text { "{(F64(energy) / 1e6).to_fixed(1)} kJ" }
+
+fn wasted_effort(effort: EffortAccount) -> Text {
+  wasted = effort.wasted.total()
+  if wasted == 0 { "none" } else { "{kilojoules(wasted)} ({100 * wasted / effort.total()}%)" }
+}

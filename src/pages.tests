@@ -1,0 +1,63 @@
+import ./wheel { Waste }
+
+const sample = Report {
+  stage: :morning,
+  cups: 15,
+  customers: 20,
+  satisfied: 7,
+  bursts: 1,
+  juice: JuiceAccount { served: 3750, stored: 120, spilled: 430, in_pulp: 1700, in_apples: 3000 },
+  effort: EffortAccount {
+    worked: 6_500_000,
+    in_wheel: 1_000_000,
+    wasted: Waste { off_beat: 400_000, spun_out: 300_000, friction: 1_600_000, idling: 200_000 },
+  },
+}
+
+// The text that's drawn, with single spaces between its words.
+fn words_of(draw: fn(edit Frame)) -> Text {
+  var frame = paint.blank_screen()
+  draw(edit frame)
+  frame.text().words().list().join(" ")
+}
+
+test "the report puts each number beside its own label" {
+  shown = words_of((edit frame) => draw_report(edit frame, sample))
+  for line in [
+    "red ribbon Cups served 15",
+    "Juice left in the pulp 1,700 ml",
+    "Effort wasted 2.5 kJ (25%)",
+    "Orders filled 7 of 20 Cloths burst 1",
+    "The apples held 9,000 ml",
+    "Served 3,750 ml",
+    "In the jug 120 ml",
+    "Spilled 430 ml",
+    "In the pulp 1,700 ml",
+    "Not crushed 3,000 ml",
+    "You pedaled 10.0 kJ",
+    "Put to work 6.5 kJ",
+    "In the wheel 1.0 kJ",
+    "Off the beat 0.4 kJ",
+    "Spinning out 0.3 kJ",
+    "Idle machine 0.2 kJ",
+    "Friction 1.6 kJ",
+  ] {
+    expect shown.contains(line)
+  }
+}
+
+test "the results list each round, and three blue ribbons are best in show" {
+  mixed =
+    words_of((edit frame) => draw_results(edit frame, [sample, Report { ..sample, cups: 21 }]))
+  expect mixed.contains("Morning stroll 15 1,700 ml 2.5 kJ (25%) ★ red ribbon")
+  expect mixed.contains("36 cups") and not mixed.contains("Best in show")
+
+  best = Stage.all.map(stage => Report { ..sample, stage, cups: 31 })
+  expect words_of((edit frame) => draw_results(edit frame, best)).contains("Best in show")
+}
+
+test "a briefing gives the round's apples and goals" {
+  shown = words_of((edit frame) => draw_briefing(edit frame, :noon))
+  expect shown.contains("Round 2 of 3") and shown.contains("8 crates")
+  expect shown.contains("blue ribbon: 31 cups")
+}
