@@ -7,6 +7,7 @@ import ./mill { Action }
 import ./pages
 import ./paint
 import ./report { Report }
+import ./scene
 import ./ticks
 
 table action_for(key: tui.Key) -> Action? {
@@ -79,6 +80,7 @@ fn handle_key(edit state: Game, key: tui.Key) -> Bool {
 
 fn draw(state: Game) -> Frame {
   var frame = paint.blank_screen()
+  if state.screen is not :report | :results { frame.put_frame(0, 1, scene.draw(state.round)) }
   match state.screen {
     :title => pages.draw_instructions(edit frame)
     :briefing => pages.draw_briefing(edit frame, state.round.stage)

@@ -25,6 +25,8 @@ pub type Wheel {
   pub readonly stored: Energy = 0,
   pub readonly worked: Energy = 0,
   pub readonly waste: Waste = Waste {},
+  // How far it has turned: the sum of its rpm at each tick.
+  pub readonly travel: Size = 0,
 }
   // Energy is never made or lost.
   claim @pedaled
@@ -62,10 +64,11 @@ pub fn Wheel.spend(edit self, drawn: Energy, useful: Energy) {
   @waste.idling += drawn - useful
 }
 
-// Takes one tick's friction. Its constant part brings the wheel to a full stop.
+// Turns for one tick. The constant part of friction brings the wheel to a full stop.
 pub fn Wheel.coast(edit self) {
   claim @stored == 0 or @stored < old @stored
 
+  @travel += @rpm()
   lost = @supply(40 + 2 * @rpm())
   @stored -= lost
   @waste.friction += lost
