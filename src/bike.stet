@@ -56,12 +56,20 @@ pub fn Bike.shift_down(edit self) {
 
 pub fn Bike.cadence(self, rpm: Size) -> Size { max(rpm, starting_rpm) / @gear.ratio }
 
+pub fn Bike.is_spinning_out(self, rpm: Size) -> Bool { @cadence(rpm) > best_cadence + 10 }
+
 // The change of gear that would put clearly more power into the wheel, if there is one.
 pub fn Bike.suggested_shift(self, rpm: Size) -> Shift? {
-  if @gear is not :high and @cadence(rpm) > best_cadence + 10 { return :up }
+  if @gear is not :high and @is_spinning_out(rpm) { return :up }
   if @gear is not :low and @cadence(rpm) < best_cadence - 30 { return :down }
   none
 }
+
+pub fn Bike.next_foot(self) -> Foot {
+  if @last_foot == :left { :right } else { :left }
+}
+
+pub fn Bike.is_overdue(self) -> Bool { @phase > beat + leeway }
 
 pub fn Bike.is_resting(self) -> Bool { @phase == max_phase }
 
@@ -73,7 +81,7 @@ pub fn Bike.tick(edit self, rpm: Size) {
 fn Bike.timing(self, foot: Foot) -> Timing {
   if @last_foot is none { return :on_beat }
   if @last_foot == some(foot) { return :wrong_foot }
-  if @phase < beat - leeway { :early } else if @phase > beat + leeway { :late } else { :on_beat }
+  if @phase < beat - leeway { :early } else if @is_overdue() { :late } else { :on_beat }
 }
 
 // The part of an effort that's left when the legs have kept up with the pedals.

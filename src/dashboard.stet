@@ -1,6 +1,6 @@
 // The score line and the gauges that are shown during a round.
 import extra/tui { Color, Frame }
-import ./bike { Bike, Foot, Gear, Timing }
+import ./bike { Bike, Gear, Timing }
 import ./grinder { Grinder }
 import ./mill { Mill }
 import ./paint { Area, amber, bar, cream, gray, green, milliliters, red, slate, tan, write }
@@ -95,7 +95,7 @@ fn draw_pedals(edit frame: Frame, pedals: Bike, rpm: Size) {
 // A marker swings from the last foot toward the next, and a stroke is due while it's in the
 // shading.
 fn draw_beat(edit frame: Frame, left: Int, pedals: Bike) {
-  next: Foot = if pedals.last_foot == :left { :right } else { :left }
+  next = pedals.next_foot()
   write(edit frame, left, top + 1, "←", if next is :left { green } else { slate })
   write(
     edit frame,
@@ -108,7 +108,7 @@ fn draw_beat(edit frame: Frame, left: Int, pedals: Bike) {
   for step in 0..track_width {
     column = left + 2 + (if next is :right { step } else { track_width - 1 - step })
     if step == track_step(pedals.phase) {
-      write(edit frame, column, top + 1, "█")
+      write(edit frame, column, top + 1, "█", if pedals.is_overdue() { amber } else { cream })
     } else if step > track_step(bike.beat - bike.leeway) {
       write(edit frame, column, top + 1, "▒", green)
     } else {
@@ -180,8 +180,7 @@ fn draw_press(edit frame: Frame, machine: Press) {
 }
 
 fn draw_pressure(edit frame: Frame, left: Int, machine: Press) {
-  is_near_red = machine.pressure > press.safe_pressure * 4 / 5
-  color = if machine.is_in_the_red() { red } else if is_near_red { amber } else { green }
+  color = if machine.is_in_the_red() { red } else if machine.is_tight() { amber } else { green }
   write(edit frame, left, top + 1, bar(machine.pressure, press.safe_pressure, safe_cells), color)
 
   excess = max(machine.pressure - press.safe_pressure, 0)

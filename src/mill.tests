@@ -3,9 +3,7 @@ import ./ticks
 // Pedals on the beat.
 fn Mill.ride(edit self, seconds: Int) {
   for _ in 0..seconds * ticks.per_second {
-    if @bike.phase >= bike.beat {
-      @act(:pedal(if @bike.last_foot == :left { :right } else { :left }))
-    }
+    if @bike.phase >= bike.beat { @act(:pedal(@bike.next_foot())) }
 
     @tick()
   }

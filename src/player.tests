@@ -32,9 +32,7 @@ fn Player.is_batch_spent(self, mill: Mill) -> Bool { (mill.press.pulp?.free else
 
 pub fn Player.actions(self, mill: Mill) -> List<Action> {
   var actions = List<Action>()
-  if mill.bike.phase >= @stroke_at {
-    actions.push(:pedal(if mill.bike.last_foot == :left { :right } else { :left }))
-  }
+  if mill.bike.phase >= @stroke_at { actions.push(:pedal(mill.bike.next_foot())) }
 
   cadence = mill.bike.cadence(mill.wheel.rpm())
   if @changes_gear and cadence > 85 { actions.push(:shift_up) }

@@ -53,6 +53,9 @@ pub fn Press.flow(self) -> Int {
 
 pub fn Press.is_in_the_red(self) -> Bool { @pressure > safe_pressure }
 
+// In the red, or close to it.
+pub fn Press.is_tight(self) -> Bool { @pressure > safe_pressure * 4 / 5 }
+
 fn Press.can_squeeze(self) -> Bool { @pulp is not none and @mending == 0 }
 
 // Replaces the pulp, and returns the juice that was left in the old batch.

@@ -1,6 +1,7 @@
 // Which screen is shown, and what each key does.
 import extra/term_ui as ui
 import extra/tui { Frame }
+import ./coach
 import ./dashboard
 import ./game { Game, Screen }
 import ./mill { Action }
@@ -87,6 +88,7 @@ fn draw(state: Game) -> Frame {
     :playing | :paused => {
       dashboard.draw_score(edit frame, state.round)
       dashboard.draw_gauges(edit frame, state.round.mill)
+      draw_advice(edit frame, state)
     }
     :report => pages.draw_report(edit frame, Report.new(state.round))
     :results => pages.draw_results(edit frame, state.reports)
@@ -94,4 +96,19 @@ fn draw(state: Game) -> Frame {
 
   paint.write_centered(edit frame, paint.rows - 1, key_help(state.screen), paint.gray)
   frame
+}
+
+fn draw_advice(edit frame: Frame, state: Game) {
+  row = paint.rows - 2
+  if state.screen is :paused {
+    return paint.write_centered(edit frame, row, "PAUSED", paint.amber)
+  }
+
+  advice = coach.advice(state.round.mill)
+  paint.write_centered(
+    edit frame,
+    row,
+    advice.words,
+    if advice.is_urgent { paint.red } else { paint.tan },
+  )
 }

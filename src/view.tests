@@ -70,6 +70,7 @@ test "keys change the gear and throw the belt" {
     ("kk", "[high]"),
     ("kd", "[low]"),
     (" ", "Press ══ BELT"),
+    (" ", "little to squeeze"),
     ("  ", "Grinder ══ BELT"),
   )
   var tester = after_keys("\rf{up}{down}{keys}")
@@ -78,6 +79,7 @@ test "keys change the gear and throw the belt" {
 
 test "a pause stops the clock" {
   var tester = after_keys("\rfp")
+  expect tester.screen().contains("PAUSED")
   tester.wait(1s)
   tester.press("p")
   tester.wait(1s)

@@ -1,0 +1,53 @@
+// A line of advice, about whatever most needs the player's attention.
+import ./mill { Mill }
+import ./press
+import ./pulp
+
+pub table Advice | is_urgent: Bool | words: Str {
+  relieve_press  | true            | "Mind the cloth! Space throws the belt off the press."
+  mind_jug       | true            | "The jug is full! Stop squeezing until more customers come."
+  await_cloth    | false           | "Too fast! Half of the juice it could give is on the grass."
+  finished       | false           | "That's the last of the apples. Coax out the final drops."
+  load_first     | false           | "Enter loads the press. Or keep grinding, for more juice."
+  load_next      | false           | "That batch is down to its dregs. Enter loads the next one."
+  start_grinder  | false           | "There's little to squeeze. Space throws the belt to the grinder."
+  start_press    | false           | "The press is slack. Space throws the belt to it."
+  grind_finer    | false           | "Apples are running short. Grind finer, to get more from them."
+  stop_grinding  | false           | "That pulp won't get any finer."
+  coast          | false           | "The wheel is outrunning your legs. Coast for a moment."
+  let_drip       | false           | "The press is tight, and will keep dripping without the belt."
+  keep_rhythm    | false           | "Left, right, left, right, as the marker reaches the green."
+}
+
+const dregs = 2 * mill.cup
+
+fn worthwhile_fineness(crates: Size) -> pulp.Fineness {
+  if crates <= 2 { 50 } else { 0 }
+}
+
+pub fn advice(machines: Mill) -> Advice {
+  pressure = machines.press.pressure
+  is_spent = (machines.press.pulp?.free else 0) < dregs
+  fineness = machines.grinder.fineness()
+  needs_grinding =
+    fineness is some(reached) and reached < worthwhile_fineness(machines.grinder.crates)
+  is_ready = fineness is not none and not needs_grinding
+  is_pressing = machines.belt is :press
+
+  if is_pressing and machines.press.is_tight() { return :relieve_press }
+  if is_pressing and machines.jug == mill.jug_capacity { return :mind_jug }
+  if machines.press.mending > 0 { return :await_cloth }
+  if is_spent and machines.grinder.crates == 0 { return :finished }
+  if machines.press.pulp is none and is_ready { return :load_first }
+  if is_spent and is_ready { return :load_next }
+  if is_spent and is_pressing { return :start_grinder }
+  if not is_spent and not is_pressing and pressure < press.safe_pressure / 2 { return :start_press }
+  if not is_pressing and needs_grinding { return :grind_finer }
+  if not is_pressing and fineness == pulp.finest { return :stop_grinding }
+  if machines.press.is_tight() { return :let_drip }
+  if machines.bike.gear is :high and machines.bike.is_spinning_out(machines.wheel.rpm()) {
+    return :coast
+  }
+
+  :keep_rhythm
+}
