@@ -49,7 +49,9 @@ pub fn Mill.act(edit self, action: Action) {
   // Only a stroke with the other foot adds to the wheel, and no action does a machine's work.
   claim @wheel.stored == old @wheel.stored
     or (action is :pedal(foot) and old @bike.last_foot != some(foot))
+  claim @wheel.stored - old @wheel.stored <= @wheel.pedaled - old @wheel.pedaled
   claim @grinder.work <= old @grinder.work and @press.pressure <= old @press.pressure
+  claim @press.bursts == old @press.bursts
 
   match action {
     :pedal(foot) => @wheel.push(@bike.pedal(foot, @wheel.rpm()))

@@ -87,6 +87,13 @@ pub fn Press.tick(edit self) -> Outflow {
   claim if old @pressure <= safe_pressure { @bursts == old @bursts and result.sprayed == 0 }
   claim if old @pressure > safe_pressure { @strain > old @strain or @bursts == old @bursts + 1 }
 
+  // What drains is this batch's flow at this pressure, to the milliliter, or all that it has left.
+  claim if old @pulp is some(batch) and @bursts == old @bursts {
+    (1000 * result.drained - min(batch.flow(old @pressure), 1000 * batch.free)).abs() < 1000
+  }
+
+  claim @pulp?.fineness == (old @pulp)?.fineness
+
   if @mending > 0 { @mending -= 1 }
   if @is_in_the_red() {
     @strain += @pressure - safe_pressure
