@@ -11,3 +11,15 @@
 4. The cloth bursts if I squeeze too fast, and never while I keep the pressure out of the red.
 5. Only alternating the two keys turns the wheel, and mashing them is worse than keeping the rhythm.
 6. The report says what really happened: every cup it counts is a full one that a customer got, and its juice and effort add up.
+
+## Other rules
+- A batch is one crate, which holds 3,000 ml. Grinding frees from 40% to 90% of that. It can't be loaded until it's crushed, and loading it starts the next crate.
+- A stroke within 30% of the beat counts in full. An earlier one delivers 40%, and a later one 70%. A stroke before the beat is also smaller, in proportion.
+- Above 80 turns of the pedals a minute, a growing part of each stroke is wasted, and at 110 all of it.
+- Pressure also falls slowly as the pulp settles, and the cloth recovers once it's out of the red.
+- A burst spills half of the juice that the batch could still give. The batch stays in the press, which is out of use for five seconds.
+- The jug holds eight cups, and overflows. Cups are poured automatically, for the customer at the front.
+- Customers order one to three cups, and leave when their patience runs out. Cups from an unfinished order still count.
+- A round starts at the first stroke and always runs its full time. Nothing carries over, and a round that's retried doesn't count.
+- The report rounds each figure for effort to 0.1 kJ, so its lines may miss the total by a little.
+- The game stands still while the window is too small.
