@@ -92,19 +92,25 @@ fn grip(effort: Energy, cadence: Size) -> Energy {
   effort * (spun_out_cadence - cadence).clamp(0, span) / span
 }
 
-pub fn Bike.pedal(edit self, foot: Foot, rpm: Size) -> Stroke {
-  claim @last_foot == some(foot)
-  claim if old @last_foot == some(foot) { result.delivered == 0 }
-
-  timing = @timing(foot)
+// What a push with this foot would come to now.
+pub fn Bike.stroke(self, foot: Foot, rpm: Size) -> Stroke {
+  claim if @last_foot == some(foot) { result.delivered == 0 }
 
   // A stroke that's cut short is a smaller one, so pressing keys faster can't add effort.
   effort = full_effort * min(@phase, beat) / beat
-  timed = effort * timing.percent / 100
+  timed = effort * @timing(foot).percent / 100
   delivered = grip(timed, @cadence(rpm))
-
-  @last_foot = foot
-  @last_timing = timing
-  @phase = 0
   Stroke { delivered, off_beat: effort - timed, spun_out: timed - delivered }
+}
+
+pub fn Bike.pedal(edit self, foot: Foot, rpm: Size) -> Stroke {
+  claim @last_foot == some(foot) and @phase == 0
+  claim result == (old self).stroke(foot, rpm)
+  claim if old @last_foot == some(foot) { result.delivered == 0 }
+
+  stroke = @stroke(foot, rpm)
+  @last_timing = @timing(foot)
+  @last_foot = foot
+  @phase = 0
+  stroke
 }

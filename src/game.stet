@@ -1,6 +1,6 @@
 // A day at the fair: its rounds, and the screens between them.
 import random
-import ./mill { Action }
+import ./mill { Action, is_paid_for, is_pedaled_by, is_unpedaled, is_unworked }
 import ./report { Report }
 import ./round { Round, Stage }
 
@@ -13,18 +13,31 @@ pub type Game {
   pub readonly reports: List<Report> = [],
   rng: random.Rng,
 }
+  // Moving between screens leaves the round alone, or starts one from nothing.
+  claim every method except [act, tick] { identical(@round, old @round) or @round.is_fresh() }
 
 pub fn Game.new(seed: Int) -> Game {
+  claim result.round.is_fresh()
+
   var rng = random.new(seed)
   first = Round.new(:morning, rng.next())
   Game { round: first, rng }
 }
 
 pub fn Game.act(edit self, action: Action) {
+  claim is_unworked(old @round.mill, @round.mill)
+  claim if old @screen is :playing and not (old @round).is_over() {
+    is_pedaled_by(old @round.mill, @round.mill, action)
+  } else {
+    @round.mill == old @round.mill
+  }
+
   if @screen is :playing { @round.act(action) }
 }
 
 pub fn Game.tick(edit self) {
+  claim is_unpedaled(old @round.mill, @round.mill) and is_paid_for(old @round.mill, @round.mill)
+
   if @screen is not :playing { return }
   @round.tick()
   if @round.is_over() { @screen = :report }

@@ -5,7 +5,13 @@ import screen_io { ScreenIo }
 import terminal
 import extra/term_ui as ui
 import ./game { Game }
+import ./mill { Mill }
 import ./view
+import ./wheel { Wheel }
+
+// The claims about energy are on these functions, so nothing may go around them.
+claim never uses Wheel.push except [Mill.act]
+claim never uses Game.act except [view.handle_key]
 
 // Pedal a cider mill at a harvest fair. The first screen explains the keys.
 data Options is cli.Cli {}

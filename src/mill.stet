@@ -30,6 +30,51 @@ pub type Mill {
   claim @served + @jug + @spilled + @discarded + @press.juice() + @grinder.crates * crate_juice
     == @crates_delivered * crate_juice
   claim @jug <= jug_capacity
+  // The wheel has paid for every batch that was crushed, the one in the grinder and the pressure.
+  claim 2 * ((@crates_delivered - @grinder.crates) * grinder.crushing_work + @grinder.work)
+      + @press.pressure
+    <= 2 * @wheel.worked
+  claim every pub method except [act] { is_unpedaled(old self, self) }
+  claim every pub method except [tick] { is_unworked(old self, self) }
+
+// These four compare a mill before and after a change. The round and the game claim them too.
+
+// No energy was added, and the same foot is next.
+pub spec fn is_unpedaled(was: Mill, now: Mill) -> Bool {
+  now.wheel.pedaled == was.wheel.pedaled
+    and now.wheel.stored <= was.wheel.stored
+    and now.bike.last_foot == was.bike.last_foot
+}
+
+// The wheel got the action's one stroke, just as the pedals judged it, or else nothing.
+pub spec fn is_pedaled_by(was: Mill, now: Mill, action: Action) -> Bool {
+  :pedal(foot) = action else return is_unpedaled(was, now)
+  stroke = was.bike.stroke(foot, was.wheel.rpm())
+  now.wheel.pedaled == was.wheel.pedaled + stroke.delivered + stroke.off_beat + stroke.spun_out
+    and now.wheel.stored == was.wheel.stored + stroke.delivered
+    and now.bike.last_foot == some(foot)
+    and now.bike.phase == 0
+}
+
+// Neither machine was driven, and the next stroke has come no nearer.
+pub spec fn is_unworked(was: Mill, now: Mill) -> Bool {
+  now.wheel.worked == was.wheel.worked
+    and now.grinder.work <= was.grinder.work
+    and now.press.pressure <= was.press.pressure
+    and now.bike.phase <= was.bike.phase
+}
+
+// What's counted as work came out of the wheel, and only the machine with the belt got it.
+pub spec fn is_paid_for(was: Mill, now: Mill) -> Bool {
+  paid = now.wheel.worked - was.wheel.worked
+  rise = now.press.pressure - was.press.pressure
+  0 <= paid <= was.wheel.stored - now.wheel.stored
+    and now.grinder.crates == was.grinder.crates
+    and match was.belt {
+      :grinder => now.grinder.work == was.grinder.work + paid and rise <= 0
+      :press => now.grinder.work == was.grinder.work and rise <= 2 * paid
+    }
+}
 
 pub fn Mill.new(crates: Size) -> Mill {
   claim result.crates_delivered == crates and result.wheel.pedaled == 0
@@ -47,6 +92,7 @@ pub fn Mill.act(edit self, action: Action) {
   claim @crates_delivered == old @crates_delivered and @served == old @served
 
   // Only a stroke with the other foot adds to the wheel, and no action does a machine's work.
+  claim is_pedaled_by(old self, self, action)
   claim @wheel.stored == old @wheel.stored
     or (action is :pedal(foot) and old @bike.last_foot != some(foot))
   claim @wheel.stored - old @wheel.stored <= @wheel.pedaled - old @wheel.pedaled
@@ -66,6 +112,7 @@ pub fn Mill.tick(edit self) {
   claim @crates_delivered == old @crates_delivered and @served == old @served
 
   // The wheel pays for all grinding, and at least half a millijoule for each pascal.
+  claim is_paid_for(old self, self)
   claim @wheel.pedaled == old @wheel.pedaled and @wheel.stored <= old @wheel.stored
   claim @grinder.work - old @grinder.work <= old @wheel.stored - @wheel.stored
   claim @press.pressure - old @press.pressure <= 2 * (old @wheel.stored - @wheel.stored)

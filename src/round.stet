@@ -1,7 +1,7 @@
 // One round of the fair: the mill and its customers, against the clock.
 import random
 import ./line { Line }
-import ./mill { Action, Mill, cup }
+import ./mill { Action, Mill, cup, is_paid_for, is_pedaled_by, is_unpedaled, is_unworked }
 import ./ticks
 
 pub const length = 120 * ticks.per_second
@@ -25,8 +25,17 @@ pub type Round {
   // Every cup that a customer gets is a full one, and none is poured for nobody.
   claim @mill.served == @line.cups_served * cup
   claim @mill.crates_delivered == @stage.crates
+  claim every method except [act] { is_unpedaled(old @mill, @mill) }
+  claim every method except [tick] { is_unworked(old @mill, @mill) }
+
+// Nothing has happened yet.
+pub spec fn Round.is_fresh(self) -> Bool {
+  @elapsed == 0 and @line.arrivals == 0 and @mill == Mill.new(@stage.crates)
+}
 
 pub fn Round.new(stage: Stage, seed: u64) -> Round {
+  claim result.stage == stage and result.is_fresh()
+
   Round { stage, mill: Mill.new(stage.crates), line: Line.new(random.new(seed)) }
 }
 
@@ -35,10 +44,18 @@ pub fn Round.is_over(self) -> Bool { @elapsed >= length }
 pub fn Round.seconds_left(self) -> Int { ticks.to_seconds(length - @elapsed) }
 
 pub fn Round.act(edit self, action: Action) {
+  claim if old @elapsed < length {
+    is_pedaled_by(old @mill, @mill, action)
+  } else {
+    @mill == old @mill
+  }
+
   if not @is_over() { @mill.act(action) }
 }
 
 pub fn Round.tick(edit self) {
+  claim is_paid_for(old @mill, @mill)
+
   if @is_over() { return }
 
   @mill.tick()
