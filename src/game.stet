@@ -15,6 +15,7 @@ pub type Game {
 }
   // Moving between screens leaves the round alone, or starts one from nothing.
   claim every method except [act, tick] { identical(@round, old @round) or @round.is_fresh() }
+  claim every method except [proceed] { @reports == old @reports }
 
 pub fn Game.new(seed: Int) -> Game {
   claim result.round.is_fresh()
@@ -37,6 +38,7 @@ pub fn Game.act(edit self, action: Action) {
 
 pub fn Game.tick(edit self) {
   claim is_unpedaled(old @round.mill, @round.mill) and is_paid_for(old @round.mill, @round.mill)
+  claim if old @screen is not :playing { identical(self, old self) }
 
   if @screen is not :playing { return }
   @round.tick()
@@ -49,6 +51,12 @@ pub fn Game.pause(edit self) {
 
 // Leaves a screen that's waiting for the player.
 pub fn Game.proceed(edit self) {
+  claim match old @screen {
+    :report => @reports == old @reports + [Report.new(old @round)]
+    :results => @reports.is_empty()
+    else => @reports == old @reports and identical(@round, old @round)
+  }
+
   match @screen {
     :title => @screen = :briefing
     :briefing | :paused => @screen = :playing

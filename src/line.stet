@@ -14,6 +14,14 @@ pub type Line {
   orders: List<Order> = [],
   rng: random.Rng,
 }
+  // Nobody counts twice, and a filled order took at least one cup.
+  claim @satisfied + @waiting.size <= @arrivals and @satisfied <= @cups_served
+  claim every method except [serve] { is_unserved(old self, self) }
+  claim every method except [add_customer] { @arrivals == old @arrivals }
+
+pub spec fn is_unserved(was: Line, now: Line) -> Bool {
+  now.cups_served == was.cups_served and now.satisfied == was.satisfied
+}
 
 pub fn Line.new(rng: random.Rng) -> Line { Line { rng } }
 
@@ -28,6 +36,9 @@ fn Line.next_order(edit self) -> Order {
 }
 
 pub fn Line.add_customer(edit self, patience: Int) {
+  claim @arrivals == old @arrivals + 1
+  claim @waiting.last() is some(newcomer) and @waiting == old @waiting + [newcomer]
+
   cups_wanted = @next_order()
   @waiting.push(Customer { number: @arrivals, cups_wanted, patience })
   @arrivals += 1
@@ -45,6 +56,13 @@ pub fn Line.serve(edit self) {
   claim @cups_served == old @cups_served + 1
   claim @waiting.sum(customer => customer.cups_wanted)
     == (old @waiting).sum(customer => customer.cups_wanted) - 1
+
+  // An order is filled by its last cup, and only then does the customer go.
+  claim if (old @waiting)[0].cups_wanted == 1 {
+    @satisfied == old @satisfied + 1 and @waiting == (old @waiting)[1..]
+  } else {
+    @satisfied == old @satisfied and @waiting[1..] == (old @waiting)[1..]
+  }
 
   @cups_served += 1
   if @waiting[0].cups_wanted > 1 {

@@ -1,4 +1,5 @@
 // What a round came to.
+import ./grinder { Grinder }
 import ./mill { cup }
 import ./pulp { Juice, crate_juice }
 import ./round { Round, Stage }
@@ -55,6 +56,20 @@ pub fn Report.new(played: Round) -> Report {
   claim result.cups == played.line.cups_served and result.juice.served == result.cups * cup
   claim result.juice.total() == played.stage.crates * crate_juice
   claim result.effort.total() == played.mill.wheel.pedaled
+
+  // Each line is the round's own figure, since a total can't show that two were swapped.
+  claim result.stage == played.stage and result.bursts == played.mill.press.bursts
+  claim result.customers == played.line.arrivals and result.satisfied == played.line.satisfied
+  claim result.juice.stored == played.mill.jug and result.juice.spilled == played.mill.spilled
+  claim result.effort.worked == played.mill.wheel.worked
+  claim result.effort.wasted == played.mill.wheel.waste
+  claim played.mill.grinder is Grinder { crates, work, .. }
+    and result.juice.in_apples
+      == crate_juice
+        * (if crates > 0 and work >= grinder.crushing_work { crates - 1 } else { crates })
+
+  // It never boasts of an order that's still waiting, or of more orders than cups.
+  claim result.satisfied <= min(result.customers - played.line.waiting.size, result.cups)
 
   // The crate in the grinder counts as pulp once it's crushed.
   in_grinder = if played.mill.grinder.fineness() is none { 0 } else { crate_juice }

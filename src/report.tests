@@ -55,3 +55,37 @@ test "the accounts add up, whatever is done in the middle of a round" (moves: Li
     expect report.effort.total() == played.mill.wheel.pedaled
   }
 }
+
+// The orders of everyone who will come to a round with this seed.
+fn orders_for(stage: Stage, seed: u64) -> List<Int> {
+  var line = Round.new(stage, seed).line
+  for _ in 0..120.ceil_div(stage.gap) { line.add_customer(1) }
+  line.waiting.map(customer => customer.cups_wanted)
+}
+
+fn is_at_the_stall(stage: Stage, customer: Int, tick: Int) -> Bool {
+  0 <= tick - 25 * stage.gap * customer < 25 * stage.patience
+}
+
+test "the orders filled agree with a plain book of who got each cup" {
+  stage = each(Stage.all)
+  seed: u64 = each(1, 2, 3)
+  player = Player { fineness: each(30, 100), stroke_at: each(900, 300) }
+  var played = Round.new(stage, seed), owed = orders_for(stage, seed), cups = 0
+  for tick in 0..round.length {
+    for action in player.actions(played.mill) { played.act(action) }
+    played.tick()
+    if played.mill.served == 250 * cups { continue }
+
+    cups += 1
+    present = List.filled_by(
+      owed.size,
+      customer => is_at_the_stall(stage, customer, tick) and owed[customer] > 0,
+    )
+    owed[present.find(true) else panic("a cup was poured for nobody")] -= 1
+  }
+
+  report = Report.new(played)
+  expect report.cups == cups and report.customers == owed.size
+  expect report.satisfied == owed.count(left => left == 0)
+}

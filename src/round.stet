@@ -1,6 +1,6 @@
 // One round of the fair: the mill and its customers, against the clock.
 import random
-import ./line { Line }
+import ./line { Line, is_unserved }
 import ./mill { Action, Mill, cup, is_paid_for, is_pedaled_by, is_unpedaled, is_unworked }
 import ./ticks
 
@@ -25,6 +25,7 @@ pub type Round {
   // Every cup that a customer gets is a full one, and none is poured for nobody.
   claim @mill.served == @line.cups_served * cup
   claim @mill.crates_delivered == @stage.crates
+  claim every method except [tick] { identical(@line, old @line) and @elapsed == old @elapsed }
   claim every method except [act] { is_unpedaled(old @mill, @mill) }
   claim every method except [tick] { is_unworked(old @mill, @mill) }
 
@@ -55,6 +56,17 @@ pub fn Round.act(edit self, action: Action) {
 
 pub fn Round.tick(edit self) {
   claim is_paid_for(old @mill, @mill)
+  claim @elapsed == old @elapsed + (if old @elapsed < length { 1 } else { 0 })
+
+  // An order is only counted as a cup is handed over.
+  claim is_unserved(old @line, @line)
+    or (@line.cups_served == old @line.cups_served + 1
+      and @line.satisfied <= old @line.satisfied + 1)
+
+  // Nobody is kept waiting past a pouring while the jug holds a cup.
+  claim if old @elapsed < length and old @elapsed % pouring_interval == 0 {
+    @line.cups_served > old @line.cups_served or @line.waiting.is_empty() or @mill.jug < cup
+  }
 
   if @is_over() { return }
 
