@@ -3,8 +3,9 @@ import extra/term_ui as ui
 import extra/tui { Frame }
 import ./coach
 import ./dashboard
+import ./bike { Foot }
 import ./game { Game, Screen }
-import ./mill { Action }
+import ./mill { Action, is_pedaled_by, is_unpedaled, is_unworked }
 import ./pages
 import ./paint
 import ./report { Report }
@@ -59,8 +60,24 @@ fn play(edit state: Game) {
   })
 }
 
+spec fn foot_on(key: tui.Key) -> Foot? {
+  match key {
+    :left | :char('f') => :left
+    :right | :char('j') => :right
+    else => none
+  }
+}
+
 // Returns false if the key means nothing on this screen.
 fn handle_key(edit state: Game, key: tui.Key) -> Bool {
+  spec was = (old state).round.mill
+
+  // No key drives a machine, and only a pedal's key adds energy: one stroke, with its own foot.
+  claim state.round.is_fresh() or is_unworked(was, state.round.mill)
+  claim state.round.is_fresh()
+    or is_unpedaled(was, state.round.mill)
+    or (foot_on(key) is some(foot) and is_pedaled_by(was, state.round.mill, :pedal(foot)))
+
   match (state.screen, key) {
     (:title | :results, :enter) => state.proceed()
     (:playing, :char('p') | :escape) => state.pause()

@@ -1,4 +1,7 @@
 // A Session runs the view with no terminal.
+import ./mill { Mill }
+import ./player { Player }
+import ./round { Stage }
 
 const up = "\x1b[A"
 const down = "\x1b[B"
@@ -123,4 +126,114 @@ test "keys lead through a whole day, and late strokes don't dismiss a report" {
 test "R restarts a round only from a pause" {
   expect after_keys("\rfr").state.screen is :playing
   expect after_keys("\rfpr").state.screen is :briefing
+}
+
+// Goes there by the game's own methods. The round has a crushed batch, and is in middle gear.
+fn Tester.at(screen: Screen) -> Tester {
+  var tester = Tester.new()
+  edit state = tester.state
+  while state.screen != screen {
+    if state.screen is not :playing {
+      state.proceed()
+      if state.screen is :playing { crush_a_batch(edit state) }
+    } else if screen is :paused {
+      state.pause()
+    } else {
+      state.tick()
+    }
+  }
+
+  tester
+}
+
+fn crush_a_batch(edit state: Game) {
+  rider = Player { fineness: 100, changes_gear: false }
+  while state.round.mill.grinder.fineness() is none {
+    for action in rider.actions(state.round.mill) { state.act(action) }
+    state.tick()
+  }
+
+  state.act(:shift_up)
+}
+
+// The keys as README.md and each screen's last line give them.
+fn do_as_documented(edit state: Game, key: Str) {
+  match (state.screen, key) {
+    (:title | :results, "enter") | (:paused, "p" | "escape") | (:report, "n") => state.proceed()
+    (:paused | :report, "r") => state.retry()
+    (:briefing, "left" | "f" | "right" | "j") => {
+      state.proceed()
+      do_as_documented(edit state, key)
+    }
+    (:playing, "left" | "f") => state.act(:pedal(:left))
+    (:playing, "right" | "j") => state.act(:pedal(:right))
+    (:playing, "up" | "k") => state.act(:shift_up)
+    (:playing, "down" | "d") => state.act(:shift_down)
+    (:playing, " ") => state.act(:throw_belt)
+    (:playing, "enter") => state.act(:load_press)
+    (:playing, "p" | "escape") => state.pause()
+    else => {}
+  }
+}
+
+// A Game has no `==`, because of its random numbers.
+fn summary(state: Game) -> (Screen, Stage, Int, Mill, List<Report>) {
+  (state.screen, state.round.stage, state.round.elapsed, state.round.mill, state.reports)
+}
+
+test "on every screen, each key does what's documented, and the rest do nothing" {
+  start = Tester.at(each(Screen.all)).state
+  var keys: List<(Text, tui.Key)> = [
+    ("left", :left),
+    ("right", :right),
+    ("up", :up),
+    ("down", :down),
+    ("enter", :enter),
+    ("escape", :escape),
+    ("tab", :tab),
+    ("backspace", :backspace),
+  ]
+  for byte in u8(' ')..=u8('~') { keys.push(("{Char(byte.lower_ascii())}", :char(Char(byte)))) }
+
+  for (name, key) in keys {
+    var tester = Tester { ..Tester.new(), state: start }, expected = copy start
+    tester.session.send_event(:key(key, :plain))
+    _ = tester.screen()
+    do_as_documented(edit expected, name)
+    expect (name, summary(tester.state)) == (name, summary(expected))
+    expect tester.session.has_quit() == (name == "q")
+  }
+}
+
+table keys_for(action: Action) -> Str {
+  :pedal(:left)  => left
+  :pedal(:right) => right
+  :shift_up      => up
+  :shift_down    => down
+  :throw_belt    => " "
+  :load_press    => "\r"
+}
+
+test "a round that's played by keys goes as the rules say, and its report is shown" {
+  set_time_limit(120s)
+  player = Player { fineness: 55, dregs: 350 }
+  var tester = after_keys("\r")
+  var twin = copy tester.state.round
+  while not twin.is_over() {
+    for action in player.actions(twin.mill) {
+      tester.press(keys_for(action))
+      twin.act(action)
+    }
+
+    tester.wait(40ms)
+    twin.tick()
+    expect tester.state.round.mill == twin.mill
+  }
+
+  shown = tester.screen().words().list().join(" ")
+  expect shown.contains("blue ribbon Cups served {twin.line.cups_served} ")
+  expect shown.contains("Orders filled {twin.line.satisfied} of 20 ")
+
+  tester.press("n")
+  expect tester.state.reports == [Report.new(twin)]
 }
