@@ -20,6 +20,8 @@ const track_width = 21
 // The pressure gauge has this many cells below the red, and this many in it.
 const safe_cells = 18
 const red_cells = 6
+const safe_length = 8 * safe_cells
+const red_length = 8 * red_cells
 
 table grind_name(fineness: Fineness) -> Str {
   0..=29  => "coarse"
@@ -179,11 +181,29 @@ fn draw_press(edit frame: Frame, machine: Press) {
   }
 }
 
-fn draw_pressure(edit frame: Frame, left: Int, machine: Press) {
-  color = if machine.is_in_the_red() { red } else if machine.is_tight() { amber } else { green }
-  write(edit frame, left, top + 1, bar(machine.pressure, press.safe_pressure, safe_cells), color)
+// The bar's length is in eighths of a cell.
+data PressureGauge { length: Size, color: Color }
 
-  excess = max(machine.pressure - press.safe_pressure, 0)
-  red_zone = bar(excess, press.safe_pressure * red_cells / safe_cells, red_cells)
+// It rounds up, so that the bar is in the red zone as soon as the cloth is at risk.
+fn pressure_gauge(machine: Press) -> PressureGauge {
+  // It's red just when the cloth is being strained, by its color and by its length.
+  claim (result.color == red) == (machine.pressure > press.safe_pressure)
+  claim (result.length > safe_length) == (machine.pressure > press.safe_pressure)
+
+  // It never reads low until it's full, and never a whole step high.
+  claim result.length * press.safe_pressure >= machine.pressure * safe_length
+    or result.length == safe_length + red_length
+  claim (result.length - 1) * press.safe_pressure < machine.pressure * safe_length
+
+  length = (machine.pressure * safe_length).ceil_div(press.safe_pressure)
+  color = if machine.is_in_the_red() { red } else if machine.is_tight() { amber } else { green }
+  PressureGauge { length: min(length, safe_length + red_length), color }
+}
+
+fn draw_pressure(edit frame: Frame, left: Int, machine: Press) {
+  gauge = pressure_gauge(machine)
+  write(edit frame, left, top + 1, bar(gauge.length, safe_length, safe_cells), gauge.color)
+
+  red_zone = bar(max(gauge.length - safe_length, 0), red_length, red_cells)
   write(edit frame, left + safe_cells, top + 1, red_zone.replace("·", "░"), red)
 }

@@ -1,6 +1,8 @@
 // A day at the fair: its rounds, and the screens between them.
 import random
-import ./mill { Action, is_paid_for, is_pedaled_by, is_unpedaled, is_unworked }
+import ./mill {
+  Action, is_paid_for, is_pedaled_by, is_pressed_once, is_unpedaled, is_unpressed, is_unworked,
+}
 import ./report { Report }
 import ./round { Round, Stage }
 
@@ -26,7 +28,7 @@ pub fn Game.new(seed: Int) -> Game {
 }
 
 pub fn Game.act(edit self, action: Action) {
-  claim is_unworked(old @round.mill, @round.mill)
+  claim is_unworked(old @round.mill, @round.mill) and is_unpressed(old @round.mill, @round.mill)
   claim if old @screen is :playing and not (old @round).is_over() {
     is_pedaled_by(old @round.mill, @round.mill, action)
   } else {
@@ -38,6 +40,12 @@ pub fn Game.act(edit self, action: Action) {
 
 pub fn Game.tick(edit self) {
   claim is_unpedaled(old @round.mill, @round.mill) and is_paid_for(old @round.mill, @round.mill)
+  claim if old @screen is :playing and not (old @round).is_over() {
+    is_pressed_once(old @round.mill, @round.mill)
+  } else {
+    identical(@round, old @round)
+  }
+
   claim if old @screen is not :playing { identical(self, old self) }
 
   if @screen is not :playing { return }

@@ -2,7 +2,7 @@
 import ./bike { Bike, Foot }
 import ./grinder { Grinder }
 import ./press { Press }
-import ./pulp { Juice, crate_juice }
+import ./pulp { Juice, Pulp, crate_juice }
 import ./wheel { Wheel }
 
 pub const cup = 250
@@ -36,8 +36,9 @@ pub type Mill {
     <= 2 * @wheel.worked
   claim every pub method except [act] { is_unpedaled(old self, self) }
   claim every pub method except [tick] { is_unworked(old self, self) }
+  claim every pub method except [tick] { is_unpressed(old self, self) }
 
-// These four compare a mill before and after a change. The round and the game claim them too.
+// These compare a mill before and after a change. The round and the game claim them too.
 
 // No energy was added, and the same foot is next.
 pub spec fn is_unpedaled(was: Mill, now: Mill) -> Bool {
@@ -76,6 +77,29 @@ pub spec fn is_paid_for(was: Mill, now: Mill) -> Bool {
     }
 }
 
+// No juice left the pulp, and the cloth came to no harm.
+pub spec fn is_unpressed(was: Mill, now: Mill) -> Bool {
+  now.jug + now.served == was.jug + was.served
+    and now.spilled == was.spilled
+    and now.press.bursts == was.press.bursts
+    and now.press.strain <= was.press.strain
+}
+
+// The press ran for one tick. What left it went to the jug, unless the cloth burst or the jug
+// overflowed.
+pub spec fn is_pressed_once(was: Mill, now: Mill) -> Bool {
+  outflow = was.press.juice() - now.press.juice()
+  caught = if now.press.bursts > was.press.bursts {
+    0
+  } else {
+    min(outflow, jug_capacity - was.jug)
+  }
+
+  press.has_ticked(was.press, now.press)
+    and now.jug + now.served == was.jug + was.served + caught
+    and now.spilled == was.spilled + outflow - caught
+}
+
 pub fn Mill.new(crates: Size) -> Mill {
   claim result.crates_delivered == crates and result.wheel.pedaled == 0
 
@@ -99,6 +123,15 @@ pub fn Mill.act(edit self, action: Action) {
   claim @grinder.work <= old @grinder.work and @press.pressure <= old @press.pressure
   claim @press.bursts == old @press.bursts
 
+  // The press gets a batch as fine as it was ground, and nothing else disturbs either machine.
+  claim if action is :load_press and (old @grinder).fineness() is some(fineness) {
+    @press.pulp == Pulp.of_crate(fineness) and @grinder == Grinder.new(old @grinder.crates - 1)
+  } else {
+    @press == old @press and @grinder == old @grinder
+  }
+
+  claim (@belt != old @belt) == (action is :throw_belt)
+
   match action {
     :pedal(foot) => @wheel.push(@bike.pedal(foot, @wheel.rpm()))
     :shift_up => @bike.shift_up()
@@ -120,6 +153,8 @@ pub fn Mill.tick(edit self) {
   // A machine without the belt gets nothing.
   claim if old @belt is :press { @grinder == old @grinder }
   claim if old @belt is :grinder { @press.pressure <= old @press.pressure }
+
+  claim is_pressed_once(old self, self)
 
   // Juice is spilled only by a burst or a full jug.
   claim @spilled == old @spilled or @press.bursts > old @press.bursts or @jug == jug_capacity
@@ -158,6 +193,7 @@ fn Mill.drive_machine(edit self) {
 pub fn Mill.pour_cup(edit self) -> Bool {
   claim result == (old @jug >= cup)
   claim @served == old @served + (if result { cup } else { 0 })
+  claim self == Mill { ..old self, jug: @jug, served: @served }
 
   if @jug < cup { return false }
   @jug -= cup

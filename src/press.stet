@@ -36,6 +36,34 @@ pub type Press {
   pub readonly bursts: Size = 0,
   seepage: Seepage = 0,
 }
+  // A cloth that has taken all it can has burst.
+  claim @strain < bursting_strain
+  claim every pub method except [tick] { @bursts == old @bursts and @mending == old @mending }
+
+// The batch gave its own flow at the pressure that the tick began with, to the milliliter, or else
+// all that it had left.
+spec fn has_drained(was: Press, now: Press) -> Bool {
+  before = was.pulp else return now.pulp is none
+  after = now.pulp else return false
+  after.fineness == before.fineness
+    and after.bound == before.bound
+    and (
+      1000 * (before.free - after.free) - min(before.flow(was.pressure), 1000 * before.free)
+    ).abs() < 1000
+}
+
+// The cloth was strained by any pressure in the red, and burst just if that was too much.
+spec fn is_strained_fairly(was: Press, now: Press) -> Bool {
+  excess = was.pressure - safe_pressure
+  if excess <= 0 { return now.bursts == was.bursts and now.strain <= was.strain }
+  if was.strain + excess >= bursting_strain { return now.bursts == was.bursts + 1 }
+  now.bursts == was.bursts and now.strain == was.strain + excess
+}
+
+// One tick passed for the cloth and the batch. The mill, the round and the game claim this too.
+pub spec fn has_ticked(was: Press, now: Press) -> Bool {
+  is_strained_fairly(was, now) and (now.bursts > was.bursts or has_drained(was, now))
+}
 
 pub data Outflow { drained: Juice = 0, sprayed: Juice = 0 }
 
@@ -94,10 +122,18 @@ pub fn Press.tick(edit self) -> Outflow {
 
   claim @pulp?.fineness == (old @pulp)?.fineness
 
+  // Parts of a milliliter are carried over, so a slow drip isn't rounded away.
+  claim if old @pulp is some(batch) and @bursts == old @bursts and result.drained < batch.free {
+    1000 * result.drained + @seepage == old @seepage + batch.flow(old @pressure)
+  }
+
+  claim has_ticked(old self, self)
+
   if @mending > 0 { @mending -= 1 }
   if @is_in_the_red() {
-    @strain += @pressure - safe_pressure
-    if @strain >= bursting_strain { return Outflow { sprayed: @burst() } }
+    strain = @strain + @pressure - safe_pressure
+    if strain >= bursting_strain { return Outflow { sprayed: @burst() } }
+    @strain = strain
   } else {
     @strain = max(@strain - strain_recovery, 0)
   }

@@ -38,6 +38,9 @@ pub fn Pulp.flow(self, pressure: Pressure) -> Int {
   claim result >= 0
   claim if pressure == 0 { result == 0 }
 
+  // Even the finest pulp runs under a real squeeze.
+  claim if @free > 0 and pressure >= 155_000 { result >= @free }
+
   @free * pressure / resistance(@fineness)
 }
 
@@ -51,6 +54,15 @@ pub proof fn finer_pulp_drains_no_faster(coarser: Pulp, finer: Pulp, pressure: P
   require coarser.fineness <= finer.fineness and coarser.free == finer.free
 
   claim finer.flow(pressure) <= coarser.flow(pressure)
+}
+
+// From a pressure that barely shows on the gauge, each step of grinding slows a fresh batch.
+pub proof fn a_finer_batch_starts_slower(coarser: Fineness, pressure: Pressure) {
+  require coarser < finest and pressure >= 10_000
+
+  claim Pulp.of_crate(coarser + 1).flow(pressure) < Pulp.of_crate(coarser).flow(pressure) by {
+    cases coarser
+  }
 }
 
 pub proof fn more_pressure_drains_no_slower(pulp: Pulp, lower: Pressure, higher: Pressure) {

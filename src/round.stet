@@ -1,7 +1,10 @@
 // One round of the fair: the mill and its customers, against the clock.
 import random
 import ./line { Line, is_unserved }
-import ./mill { Action, Mill, cup, is_paid_for, is_pedaled_by, is_unpedaled, is_unworked }
+import ./mill {
+  Action, Mill, cup, is_paid_for, is_pedaled_by, is_pressed_once, is_unpedaled, is_unpressed,
+  is_unworked,
+}
 import ./ticks
 
 pub const length = 120 * ticks.per_second
@@ -27,7 +30,9 @@ pub type Round {
   claim @mill.crates_delivered == @stage.crates
   claim every method except [tick] { identical(@line, old @line) and @elapsed == old @elapsed }
   claim every method except [act] { is_unpedaled(old @mill, @mill) }
-  claim every method except [tick] { is_unworked(old @mill, @mill) }
+  claim every method except [tick] {
+    is_unworked(old @mill, @mill) and is_unpressed(old @mill, @mill)
+  }
 
 // Nothing has happened yet.
 pub spec fn Round.is_fresh(self) -> Bool {
@@ -56,6 +61,7 @@ pub fn Round.act(edit self, action: Action) {
 
 pub fn Round.tick(edit self) {
   claim is_paid_for(old @mill, @mill)
+  claim if old @elapsed < length { is_pressed_once(old @mill, @mill) } else { @mill == old @mill }
   claim @elapsed == old @elapsed + (if old @elapsed < length { 1 } else { 0 })
 
   // An order is only counted as a cup is handed over.
