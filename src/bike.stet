@@ -43,6 +43,9 @@ pub type Bike {
   pub readonly last_timing: Timing? = none,
   pub readonly phase: Phase = max_phase,
 }
+  // Changing gear can't pass for a stroke, or bring the next one nearer.
+  claim every method except [pedal] { @last_foot == old @last_foot }
+  claim every method except [pedal, tick] { @phase == old @phase }
 
 pub fn Bike.new() -> Bike { Bike {} }
 
@@ -95,6 +98,20 @@ fn grip(effort: Energy, cadence: Size) -> Energy {
 // What a push with this foot would come to now.
 pub fn Bike.stroke(self, foot: Foot, rpm: Size) -> Stroke {
   claim if @last_foot == some(foot) { result.delivered == 0 }
+
+  // No pace gives more than a full stroke for each beat, and a hurried one gives 40% at most.
+  claim result.effort() <= full_effort and result.delivered * beat <= full_effort * @phase
+  claim if @last_foot is not none and @phase < beat - leeway {
+    100 * result.delivered * beat <= 40 * full_effort * @phase
+  }
+
+  // Keeping the rhythm gives all of that and wastes nothing, while the legs can keep up.
+  claim if @last_foot != some(foot)
+      and (@phase - beat).abs() <= leeway
+      and @cadence(rpm) <= best_cadence {
+    result.delivered * beat == full_effort * min(@phase, beat)
+      and result.effort() == result.delivered
+  }
 
   // A stroke that's cut short is a smaller one, so pressing keys faster can't add effort.
   effort = full_effort * min(@phase, beat) / beat

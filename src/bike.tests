@@ -52,3 +52,39 @@ test "a higher gear slows the beat, and the gears stop at each end" {
     expect bike.cadence(240) == cadence
   }
 }
+
+test "mashing delivers under half of the beat's power, in every gear and at every speed" {
+  var start = Bike { gear: each(Gear.all) }
+  _ = start.pedal(:left, 0)
+  for rpm in 0..=100 * start.gear.ratio {
+    var bike = copy start, powers = List<Int>(), hurried = 0
+    while not bike.is_overdue() {
+      bike.tick(rpm)
+      powers.push(bike.stroke(:right, rpm).delivered / (powers.size + 1))
+      if bike.phase < 700 { hurried = powers.size }
+    }
+
+    best = powers.max() else 0
+    expect hurried > 0 and powers[..hurried].all(power => 2 * power < best)
+  }
+}
+
+test "the beat is two strokes to each turn of the pedals, and never slower than at 100 rpm" {
+  (gear, rpm, ticks_in_a_beat) =
+    each((Gear.low, 150, 10), (Gear.middle, 225, 10), (Gear.high, 120, 25), (Gear.low, 0, 16))
+  var bike = Bike { gear, phase: 0 }
+  for _ in 1..ticks_in_a_beat { bike.tick(rpm) }
+  expect bike.phase < beat
+
+  bike.tick(rpm)
+  expect bike.phase >= beat
+}
+
+fn timing_at(phase: Phase) -> Timing { Bike { last_foot: :left, phase }.timing(:right) }
+
+test timing_at {
+  699  => :early
+  700  => :on_beat
+  1300 => :on_beat
+  1301 => :late
+}

@@ -86,3 +86,32 @@ test "a full jug overflows, and pours only full cups" {
   mill.tick()
   expect mill.jug > 0 and not mill.pour_cup() and mill.served == 2000
 }
+
+test "the beat moves on once in a tick, at the wheel's speed" {
+  var mill = Mill.new(1)
+  mill.ride(each(1, 5, 20))
+  mill.act(:pedal(mill.bike.next_foot()))
+  var pedals = copy mill.bike
+  pedals.tick(mill.wheel.rpm())
+  mill.tick()
+  expect mill.bike == pedals
+}
+
+// Shifts up whenever the pedals spin too fast, and loads each batch before it's ground out.
+fn work_in_a_minute(is_due: fn(Mill, Int) -> Bool) -> Int {
+  var mill = Mill.new(9)
+  for tick in 1..=60 * ticks.per_second {
+    if is_due(mill, tick) { mill.act(:pedal(mill.bike.next_foot())) }
+    if mill.bike.cadence(mill.wheel.rpm()) > bike.best_cadence { mill.act(:shift_up) }
+    if tick % 200 == 0 { mill.act(:load_press) }
+    mill.tick()
+  }
+
+  mill.wheel.worked
+}
+
+test "mashing at any steady rate from 5 keys a second does under half the work of the rhythm" {
+  interval = each(1..=5)
+  mashing = work_in_a_minute((_, tick) => tick % interval == 0)
+  expect 0 < 2 * mashing < work_in_a_minute((mill, _) => mill.bike.phase >= bike.beat - 100)
+}
