@@ -1,5 +1,6 @@
 import ./player { Player }
 import ./pulp { Pulp }
+import ./round { Stage }
 
 // What a player can see of the pressure gauge. Its length is in eighths of a cell.
 data SeenGauge { length: Int, color: Color }
@@ -16,13 +17,18 @@ table eighths_in(glyph: Char) -> Int {
   else => 0
 }
 
-// The gauge is 24 cells of row 16, and the last 6 of them are the red.
-fn read_gauge(frame: Frame) -> SeenGauge {
+fn cells_in(frame: Frame, row: Int) -> List<(Char, Color)> {
   var cells = List<(Char, Color)>()
-  for run in frame.runs()[16] {
+  for run in frame.runs()[row] {
     for glyph in run.text.chars { cells.push((glyph, run.style.color)) }
   }
 
+  cells
+}
+
+// The gauge is 24 cells of row 16, and the last 6 of them are the red.
+fn read_gauge(frame: Frame) -> SeenGauge {
+  cells = cells_in(frame, 16)
   color = cells[54].1
   expect cells[54..72].all(cell => cell.1 == color) and cells[72..78].all(cell => cell.1 == red)
   SeenGauge { length: cells[54..78].sum(cell => eighths_in(cell.0)), color }
@@ -68,4 +74,123 @@ test "the cloth is strained or burst only after the drawn gauge was in the red" 
     is_harmed = machines.press.strain > was.strain or machines.press.bursts > was.bursts
     expect is_harmed == (seen.color == red) and is_harmed == (seen.length > 144)
   }
+}
+
+// The text in an area, with single spaces between its words.
+fn words_in(frame: Frame, area: Area) -> Text {
+  var inside = ""
+  for line in frame.text().lines()[area.row..area.row + area.height] {
+    for column, glyph in line.char_list() {
+      if 0 < column - area.column < area.width - 1 { inside.push_char(glyph) }
+    }
+
+    inside.add(" ")
+  }
+
+  inside.words().list().join(" ")
+}
+
+fn expect_grinder(shown: Str, machine: Grinder) {
+  expect shown.contains("No apples left") == (machine.crates == 0)
+  if machine.crates == 0 { return }
+
+  expect shown.contains("Spare crates {machine.crates - 1} ")
+  fineness = machine.fineness() else {
+    expect shown.contains("{bar(machine.work, 500_000, 19)} Crushing apples")
+    return
+  }
+
+  expect shown.contains("{bar(fineness, 100, 19)} Ready: {grind_name(fineness)} {fineness}%")
+  expect shown.contains("Can give {(1200 + 15 * fineness).with_commas()} ml")
+}
+
+fn expect_press(shown: Str, machine: Press) {
+  expect shown.contains("Empty") == (machine.pulp is none)
+  batch = machine.pulp else return
+  expect shown.contains(
+    " {machine.pressure / 1000} kPa flow {batch.flow(machine.pressure) / 40} ml/s"
+  )
+  expect shown.contains(
+    "Can give {batch.free.with_commas()} ml Pulp {grind_name(batch.fineness)} {batch.fineness}%"
+  )
+  expect shown.contains(
+    if machine.mending > 0 {
+      "BURST! New cloth in {machine.mending.ceil_div(25)} s"
+    } else {
+      "Strain {bar(machine.strain, 1_200_000, 15)}"
+    }
+  )
+}
+
+test "every figure on the dashboard is the round's own, all through a rash round" {
+  rash = Player { fineness: 60, watches_pressure: false }
+  var current = Round.new(each(Stage.morning, :evening), 1)
+  while not current.is_over() {
+    for action in rash.actions(current.mill) { current.act(action) }
+    current.tick()
+    if current.elapsed % 13 != 0 { continue }
+
+    machines = current.mill
+    var frame = paint.blank_screen()
+    draw_score(edit frame, current)
+    draw_gauges(edit frame, machines)
+    expect_grinder(words_in(frame, grinder_panel), machines.grinder)
+    expect_press(words_in(frame, press_panel), machines.press)
+
+    rpm = machines.wheel.rpm()
+    expect words_in(frame, pedal_panel).contains("Wheel {bar(rpm, 400, 11)} {rpm} rpm")
+
+    seconds = 120 - current.elapsed / 25
+    score = frame.text().lines()[0].words().list().join(" ")
+    expect score.contains("Cups {current.line.cups_served} ")
+    expect score.ends_with(
+      "Jug {machines.jug.with_commas()} ml In line {current.line.waiting.size} {seconds / 60}:{(seconds % 60).zero_pad(2)}"
+    )
+  }
+
+  expect current.mill.press.bursts > 0
+}
+
+test "the goal is the next ribbon up" {
+  player = Player { fineness: 55, dregs: 350 }
+  var current = Round.new(:morning, 1)
+  while not current.is_over() {
+    for action in player.actions(current.mill) { current.act(action) }
+    current.tick()
+    expect next_goal(current) == match current.line.cups_served {
+      0..=8 => "white ribbon at 9"
+      9..=14 => "red ribbon at 15"
+      15..=19 => "blue ribbon at 20"
+      else => "blue ribbon won!"
+    }
+  }
+}
+
+test "a stroke with the marker in the green is on the beat, until the marker turns amber" {
+  var pedals = Bike.new(), frame = paint.blank_screen()
+  _ = pedals.pedal(:left, 0)
+  rpm = each(0, 130, 160)
+  while not pedals.is_resting() {
+    pedals.tick(rpm)
+    draw_beat(edit frame, 2, pedals)
+    track = cells_in(frame, 16)[4..25]
+    marker = track.find_where(cell => cell.0 == '█') else panic("there's no marker")
+
+    var struck = copy pedals
+    _ = struck.pedal(:right, rpm)
+    expect (track[marker].1 == amber) == (struck.last_timing == :late)
+    if marker >= 12 {
+      expect struck.last_timing != :early
+    } else if marker < 11 {
+      expect struck.last_timing == :early
+    }
+  }
+}
+
+test grind_name {
+  29  => "coarse"
+  30  => "medium"
+  64  => "medium"
+  65  => "fine"
+  100 => "purée"
 }

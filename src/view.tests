@@ -228,6 +228,10 @@ test "a round that's played by keys goes as the rules say, and its report is sho
     tester.wait(40ms)
     twin.tick()
     expect tester.state.round.mill == twin.mill
+    if twin.elapsed % 100 == 1 and twin.mill.press.pulp is not none {
+      expect tester.screen().contains(" {twin.mill.press.pressure / 1000} kPa")
+      expect tester.screen().contains(coach.advice(twin.mill).words)
+    }
   }
 
   shown = tester.screen().words().list().join(" ")
