@@ -88,3 +88,16 @@ test timing_at {
   1300 => :on_beat
   1301 => :late
 }
+
+fn hint(gear: Gear, rpm: Size) -> Shift? { Bike { gear }.suggested_shift(rpm) }
+
+test hint {
+  :low, 0      => none
+  :low, 180    => none
+  :low, 182    => :up
+  :middle, 147 => :down
+  :middle, 150 => none
+  :middle, 273 => :up
+  :high, 196   => :down
+  :high, 440   => none
+}

@@ -27,3 +27,8 @@ test "customers leave when their patience runs out" {
   line.tick()
   expect line.waiting.map(customer => customer.number) == [2] and line.satisfied == 0
 }
+
+test "the seed decides the order of the orders" {
+  firsts = List.filled_by(20, seed => line_of([9], seed).waiting[0].cups_wanted)
+  expect Set.of(firsts).size == 3
+}

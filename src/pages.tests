@@ -61,3 +61,8 @@ test "a briefing gives the round's apples and goals" {
   expect shown.contains("Round 2 of 3") and shown.contains("8 crates")
   expect shown.contains("blue ribbon: 31 cups")
 }
+
+test "a report with no effort in it can be drawn" {
+  idle = Report { ..sample, effort: EffortAccount { worked: 0, in_wheel: 0, wasted: Waste {} } }
+  expect words_of((edit frame) => draw_report(edit frame, idle)).contains("Effort wasted none")
+}

@@ -241,3 +241,20 @@ test "a round that's played by keys goes as the rules say, and its report is sho
   tester.press("n")
   expect tester.state.reports == [Report.new(twin)]
 }
+
+test "each screen ends with its keys, and shows the stall until the round is over" {
+  screen = each(Screen.all)
+  var tester = Tester.at(screen)
+  lines = tester.screen().lines()
+  expect lines[23].trim() == key_help(screen)
+
+  stall = scene.draw(tester.state.round).text().lines()
+  expect (lines[1..=stall.size].map(line => line.trim_end()) == stall.map(line => line.trim_end()))
+    == (screen is not :report | :results)
+}
+
+test "the game is centered in a larger window" {
+  var tester = after_keys("\rf")
+  tester.session.resize((100, 30))
+  expect tester.screen().lines()[3 + 15].starts_with("{" ".repeat(10)}╭─ Pedals")
+}
