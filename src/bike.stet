@@ -43,7 +43,7 @@ pub type Bike {
   pub readonly last_timing: Timing? = none,
   pub readonly phase: Phase = max_phase,
 }
-  // Changing gear can't pass for a stroke, or bring the next one nearer.
+  // Changing gear can't pass for a stroke, or move the pedals.
   claim every method except [pedal] { @last_foot == old @last_foot }
   claim every method except [pedal, tick] { @phase == old @phase }
 

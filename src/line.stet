@@ -45,6 +45,11 @@ pub fn Line.add_customer(edit self, patience: Int) {
 }
 
 pub fn Line.tick(edit self) {
+  // Waiting doesn't shrink anyone's order.
+  claim every now in @waiting {
+    any was in old @waiting { now == Customer { ..was, patience: was.patience - 1 } }
+  }
+
   for edit customer in @waiting { customer.patience -= 1 }
   @waiting.retain(customer => customer.patience > 0)
 }

@@ -11,7 +11,8 @@ import ./wheel { Wheel }
 
 // The claims about energy are on these functions, so nothing may go around them.
 claim never uses Wheel.push except [Mill.act]
-claim never uses Game.act except [view.handle_key]
+claim never uses Mill.act except [view.handle_key]
+claim never uses Mill.tick except [Game.tick]
 
 // Pedal a cider mill at a harvest fair. The first screen explains the keys.
 data Options is cli.Cli {}
