@@ -17,6 +17,7 @@
 - A stroke within 30% of the beat counts in full. An earlier one delivers 40%, and a later one 70%. A stroke before the beat is also smaller, in proportion.
 - Above 80 turns of the pedals a minute, a growing part of each stroke is wasted, and at 110 all of it.
 - Pressure also falls slowly as the pulp settles, and the cloth recovers once it's out of the red.
+- The pressure gauge rounds up, so its bar enters the red zone as soon as the cloth is being strained.
 - A burst spills half of the juice that the batch could still give. The batch stays in the press, which is out of use for five seconds.
 - The jug holds eight cups, and overflows. Cups are poured automatically, for the customer at the front.
 - Customers order one to three cups, and leave when their patience runs out. Cups from an unfinished order still count.

@@ -19,20 +19,37 @@ It needs a terminal of at least 80 by 24, and looks best with 256 colors. It sav
 The beat quickens with the wheel, so shift up before it outruns your legs. Fine pulp has more juice to give, but drains slowly, and a screw that outruns the draining takes the pressure into the red, where the cloth soon bursts. A tight press keeps dripping by itself, so grind the next batch while you wait.
 
 ## What's proved
-- The effort that you've pedaled always equals what's in the wheel, put to work and wasted. The wheel pays for all grinding and every rise in pressure, and the machine without the belt gets neither.
-- Only pedaling adds energy to the wheel, and the same foot twice adds none.
+The proofs run from a key or a tick, through the game and its round, to the report's figures. They stop short of the terminal, the timer and the drawing.
+
+**Energy**
+- The effort that you've pedaled always equals what's in the wheel, put to work and wasted.
+- Only a pedal's key adds energy to the wheel: one stroke, with its own foot. The same foot twice adds none. No other key, tick, pause or change of screen adds any, and a round starts with none.
+- The wheel pays for all grinding, to the millijoule, and at least half a millijoule for each pascal that the press gains. The machine without the belt gets nothing.
+- No pace gives more than a full stroke for each beat, and an early one gives at most 40% of that. Alternating on the beat gives all of it, at up to 80 turns of the pedals a minute. How fast the beat comes is only tested.
+
+**Juice**
 - Juice served, in the jug, spilled, in pulp and in uncrushed apples always equals what the round's apples held, to the milliliter.
-- The press drains at its own batch's rate of flow. With no pressure nothing drains, and more pressure never lowers the rate. Finer pulp has more juice to give, and never flows faster than coarser pulp that has as much left.
-- The cloth never bursts unless the pressure is in the red, and every moment in the red strains it further or bursts it.
-- A report's cups are 250 ml each, and its juice and its effort add up to their totals, before effort is rounded for the screen.
+- The press is loaded with a batch as fine as it was ground. In each tick without a burst it drains at that batch's rate of flow, into the jug, and only what doesn't fit is spilled.
+- With no pressure nothing drains, and more pressure never lowers the rate. From 155 kPa, any pulp with juice to give has some flow.
+- Finer pulp has more juice to give, and never flows faster than coarser pulp that has as much left. From 10 kPa, a fresh batch is slower for each step of fineness.
+
+**The cloth**
+- The cloth never bursts unless the pressure is in the red. Each tick in the red strains it by the excess, and it bursts as soon as the strain reaches its limit.
+- The gauge's color is red, and its length reaches the red zone, just when the pressure is in the red. The length is the true pressure, rounded up to an eighth of a cell, until the gauge is full. Drawing that color and length is only tested.
+
+**The report**
+- A report's cups are 250 ml each, and each went to a customer in the line. An order counts as filled only with its last cup.
+- Each of its figures is the round's own, and its juice and its effort add up to their totals, before effort is rounded for the screen. The day's results keep those same reports.
 
 ## What's only tested
-- That the rhythm beats mashing the keys, that changing gear pays, and that a fresh fine batch is slower than a fresh coarse one.
-- Which speeds burst the cloth, which grind suits each round, and that every blue ribbon can be won.
-- Which line of the report each loss goes on, and how customers come and go.
-- The keys, the clock, the advice and everything that's drawn.
+- That each key does what the table says, on every screen, and that the view passes on each key and tick just once. One test plays a whole round by keys.
+- That the gauges, the beat's marker and the report show their figures, and all else that's drawn.
+- That mashing does less work over a minute and serves fewer cups, and that changing gear pays.
+- Which speeds burst the cloth, how much a burst spills, which grind suits each round, and that every blue ribbon can be won.
+- Which kind of waste each loss of effort counts as, when customers come and go, and which ribbon is won.
+- That the advice is true when it's given.
 
-Overflow and indexes that the compiler can't rule out are checked at run time.
+Overflow and indexes that the compiler can't rule out are checked at run time, and the proofs say nothing of a call that fails such a check.
 
 ## The code
 src/mill.stet joins the bike, wheel, grinder and press, each of which has its own module. src/round.stet adds the customers and the clock, and src/game.stet makes a day of three rounds. src/view.stet maps the keys and chooses what to draw.
