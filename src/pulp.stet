@@ -60,9 +60,7 @@ pub proof fn finer_pulp_drains_no_faster(coarser: Pulp, finer: Pulp, pressure: P
 pub proof fn a_finer_batch_starts_slower(coarser: Fineness, pressure: Pressure) {
   require coarser < finest and pressure >= 10_000
 
-  claim Pulp.of_crate(coarser + 1).flow(pressure) < Pulp.of_crate(coarser).flow(pressure) by {
-    cases coarser
-  }
+  claim Pulp.of_crate(coarser + 1).flow(pressure) < Pulp.of_crate(coarser).flow(pressure)
 }
 
 pub proof fn more_pressure_drains_no_slower(pulp: Pulp, lower: Pressure, higher: Pressure) {

@@ -1,9 +1,9 @@
 // Which screen is shown, and what each key does.
 import extra/term_ui as ui
 import extra/tui { Frame }
+import ./bike { Foot }
 import ./coach
 import ./dashboard
-import ./bike { Foot }
 import ./game { Game, Screen }
 import ./mill { Action, is_pedaled_by, is_unpedaled, is_unworked }
 import ./pages
