@@ -82,3 +82,48 @@ test "each piece of advice is given, and only when it's true" {
 
   expect Advice.all.filter(kind => not given.has(kind)) == []
 }
+
+// Pedals on the beat, and leaves the gear and the belt where they are.
+fn ride_until(edit machines: Mill, is_done: fn(Mill) -> Bool) {
+  for _ in 0..round.length {
+    if is_done(machines) { return }
+    if machines.bike.phase >= bike.beat { machines.act(:pedal(machines.bike.next_foot())) }
+    machines.tick()
+  }
+
+  panic("that didn't happen within a round")
+}
+
+test "more grinding is offered only while it would give more juice" {
+  var machines = Mill.new(3)
+  ride_until(edit machines, now => now.grinder.fineness() == 99)
+  expect advice(machines).words.contains("keep grinding")
+
+  if each(false, true) {
+    machines.act(:throw_belt)
+  } else {
+    ride_until(edit machines, now => now.grinder.fineness() == 100)
+  }
+
+  expect advice(machines).words.contains("Enter loads")
+  expect not advice(machines).words.contains("keep grinding")
+}
+
+test "nobody is told to coax drops out of dry pulp" {
+  played = Player { fineness: 10 }.play(:evening)
+  expect played.mill.press.pulp?.free == 0 and played.mill.grinder.crates == 0
+  expect not advice(played.mill).words.contains("final drops")
+}
+
+test "a cloth that's about to burst isn't said to keep dripping" {
+  var machines = Mill.new(8)
+  ride_until(edit machines, now => now.grinder.fineness() == 100)
+  machines.act(:load_press)
+  machines.act(:throw_belt)
+  ride_until(edit machines, now => now.press.strain > press.bursting_strain * 3 / 4)
+  machines.act(:throw_belt)
+  given = advice(machines)
+
+  ride_until(edit machines, now => now.press.bursts == 1)
+  expect not given.words.contains("keep dripping") and given.is_urgent
+}
