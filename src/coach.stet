@@ -25,7 +25,34 @@ fn worthwhile_fineness(crates: Size) -> pulp.Fineness {
   if crates <= 2 { 50 } else { 0 }
 }
 
+// All that the advice's words say or promise about the mill is so.
+spec fn is_true(given: Advice, machines: Mill) -> Bool {
+  is_pressing = machines.belt is :press
+  crates = machines.grinder.crates
+  fineness = machines.grinder.fineness()
+  is_gaining_juice = not is_pressing and fineness is some(reached) and reached < pulp.finest
+  free = machines.press.pulp?.free else 0
+  pressure = machines.press.pressure
+  match given {
+    :relieve_press => is_pressing and pressure > 240_000
+    :mind_jug => is_pressing and machines.jug == 2000
+    :await_cloth => machines.press.mending > 0
+    :finished => crates == 0 and 0 < free < 500
+    :load_first => machines.press.pulp is none and is_gaining_juice
+    :load_next => machines.press.pulp is not none and free < 500 and fineness is not none
+    :start_grinder => is_pressing and free < 500 and crates > 0
+    :start_press => not is_pressing and free >= 500 and pressure < 150_000
+    :grind_finer => is_gaining_juice and crates <= 2 and (fineness else 100) < 50
+    :stop_grinding => not is_pressing and fineness == 100
+    :coast => machines.bike.gear is :high and machines.wheel.rpm() > 360
+    :let_drip => not is_pressing and free > 0 and 240_000 < pressure <= press.safe_pressure
+    :keep_rhythm => pressure <= 240_000 and machines.press.mending == 0
+  }
+}
+
 pub fn advice(machines: Mill) -> Advice {
+  claim is_true(result, machines)
+
   pressure = machines.press.pressure
   is_spent = (machines.press.pulp?.free else 0) < dregs
   fineness = machines.grinder.fineness()
