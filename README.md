@@ -37,6 +37,9 @@ The proofs run from a key or a tick, through the game and its round, to the repo
 - The cloth never bursts unless the pressure is in the red. Each tick in the red strains it by the excess, and it bursts as soon as the strain reaches its limit.
 - The gauge's color is red, and its length reaches the red zone, just when the pressure is in the red. The length is the true pressure, rounded up to an eighth of a cell, until the gauge is full. Drawing that color and length is only tested.
 
+**The advice**
+- The coach gives a line of advice only when it's true of the mill, and always a warning while the pressure is in the red. The proof covers what each line means, and can't read its words.
+
 **The report**
 - A report's cups are 250 ml each, and each went to a customer in the line. An order counts as filled only with its last cup.
 - Each of its figures is the round's own, and its juice and its effort add up to their totals, before effort is rounded for the screen. The day's results keep those same reports.
@@ -47,7 +50,7 @@ The proofs run from a key or a tick, through the game and its round, to the repo
 - That mashing does less work over a minute and serves fewer cups, and that changing gear pays.
 - Which speeds burst the cloth, how much a burst spills, which grind suits each round, and that every blue ribbon can be won.
 - Which kind of waste each loss of effort counts as, when customers come and go, and which ribbon is won.
-- That the advice is true when it's given.
+- That following the advice wins a ribbon and bursts no cloth.
 
 Overflow and indexes that the compiler can't rule out are checked at run time, and the proofs say nothing of a call that fails such a check.
 

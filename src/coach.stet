@@ -5,10 +5,13 @@ import ./pulp
 
 pub table Advice | is_urgent: Bool | words: Str {
   relieve_press  | true            | "Mind the cloth! Space throws the belt off the press."
+  spare_cloth    | true            | "The cloth is still straining! Keep the belt off the press."
   mind_jug       | true            | "The jug is full! Stop squeezing until more customers come."
   await_cloth    | false           | "Too fast! Half of the juice it could give is on the grass."
   finished       | false           | "That's the last of the apples. Coax out the final drops."
-  load_first     | false           | "Enter loads the press. Or keep grinding, for more juice."
+  pressed_dry    | false           | "There's no more juice to be had from the press."
+  load_or_grind  | false           | "Enter loads the press. Or keep grinding, for more juice."
+  load_first     | false           | "The pulp is ready. Enter loads the press."
   load_next      | false           | "That batch is down to its dregs. Enter loads the next one."
   start_grinder  | false           | "There's little to squeeze. Space throws the belt to the grinder."
   start_press    | false           | "The press is slack. Space throws the belt to it."
@@ -35,10 +38,13 @@ spec fn is_true(given: Advice, machines: Mill) -> Bool {
   pressure = machines.press.pressure
   match given {
     :relieve_press => is_pressing and pressure > 240_000
+    :spare_cloth => not is_pressing and pressure > press.safe_pressure
     :mind_jug => is_pressing and machines.jug == 2000
     :await_cloth => machines.press.mending > 0
     :finished => crates == 0 and 0 < free < 500
-    :load_first => machines.press.pulp is none and is_gaining_juice
+    :pressed_dry => free == 0
+    :load_or_grind => machines.press.pulp is none and is_gaining_juice
+    :load_first => machines.press.pulp is none and fineness is not none
     :load_next => machines.press.pulp is not none and free < 500 and fineness is not none
     :start_grinder => is_pressing and free < 500 and crates > 0
     :start_press => not is_pressing and free >= 500 and pressure < 150_000
@@ -52,9 +58,11 @@ spec fn is_true(given: Advice, machines: Mill) -> Bool {
 
 pub fn advice(machines: Mill) -> Advice {
   claim is_true(result, machines)
+  claim if machines.press.pressure > press.safe_pressure { result.is_urgent }
 
   pressure = machines.press.pressure
-  is_spent = (machines.press.pulp?.free else 0) < dregs
+  free = machines.press.pulp?.free else 0
+  is_spent = free < dregs
   fineness = machines.grinder.fineness()
   needs_grinding =
     fineness is some(reached) and reached < worthwhile_fineness(machines.grinder.crates)
@@ -62,16 +70,26 @@ pub fn advice(machines: Mill) -> Advice {
   is_pressing = machines.belt is :press
 
   if is_pressing and machines.press.is_tight() { return :relieve_press }
+  if machines.press.is_in_the_red() { return :spare_cloth }
   if is_pressing and machines.jug == mill.jug_capacity { return :mind_jug }
   if machines.press.mending > 0 { return :await_cloth }
-  if is_spent and machines.grinder.crates == 0 { return :finished }
-  if machines.press.pulp is none and is_ready { return :load_first }
+  if is_spent and machines.grinder.crates == 0 {
+    return if free == 0 { :pressed_dry } else { :finished }
+  }
+
+  if machines.press.pulp is none and is_ready {
+    return if is_pressing or fineness == pulp.finest { :load_first } else { :load_or_grind }
+  }
+
   if is_spent and is_ready { return :load_next }
   if is_spent and is_pressing { return :start_grinder }
   if not is_spent and not is_pressing and pressure < press.safe_pressure / 2 { return :start_press }
   if not is_pressing and needs_grinding { return :grind_finer }
   if not is_pressing and fineness == pulp.finest { return :stop_grinding }
-  if machines.press.is_tight() { return :let_drip }
+  if machines.press.is_tight() {
+    return if free == 0 { :pressed_dry } else { :let_drip }
+  }
+
   if machines.bike.gear is :high and machines.bike.is_spinning_out(machines.wheel.rpm()) {
     return :coast
   }

@@ -5,10 +5,10 @@ import ./report { Report }
 import ./round { Round, Stage }
 
 table response(given: Advice, belt: mill.Machine) -> Action? {
-  :load_first or :load_next | _                        => :load_press
+  :load_or_grind or :load_first or :load_next | _      => :load_press
   :relieve_press or :start_grinder or :start_press | _ => :throw_belt
-  :let_drip                 | :press                   => :throw_belt
-  _                         | _                        => none
+  :let_drip | :press                                   => :throw_belt
+  _         | _                                        => none
 }
 
 test "a beginner who does as they're told, once a second, wins a ribbon and bursts no cloth" {
@@ -45,7 +45,13 @@ test "a rash player is warned for most of a second before each burst" {
 
 test "each piece of advice is given" {
   var given = Set<Advice>()
-  for player in [Player { fineness: 60 }, Player { fineness: 30, watches_pressure: false }] {
+  players = [
+    Player { fineness: 10 },
+    Player { fineness: 60 },
+    Player { fineness: 100, eases_at: 105 },
+    Player { fineness: 30, watches_pressure: false },
+  ]
+  for player in players {
     for crates in [1, 3, 8] {
       var machines = Mill.new(crates)
       for _ in 0..round.length {

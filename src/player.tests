@@ -13,6 +13,8 @@ pub data Player {
   stroke_at: Int = bike.beat - 100,
   changes_gear: Bool = true,
   watches_pressure: Bool = true,
+  // It throws the belt off the press at this percentage of the safe pressure.
+  eases_at: Int = 95,
 }
 
 fn Player.has_batch_ready(self, mill: Mill) -> Bool {
@@ -25,7 +27,7 @@ fn Player.wanted_belt(self, mill: Mill) -> Machine {
   if not @watches_pressure { return :press }
 
   percent = mill.press.pressure * 100 / press.safe_pressure
-  if percent >= 95 { :grinder } else if percent < 50 { :press } else { mill.belt }
+  if percent >= @eases_at { :grinder } else if percent < 50 { :press } else { mill.belt }
 }
 
 fn Player.is_batch_spent(self, mill: Mill) -> Bool { (mill.press.pulp?.free else 0) <= @dregs }
