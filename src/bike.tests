@@ -101,3 +101,14 @@ test hint {
   :high, 196   => :down
   :high, 440   => none
 }
+
+test "pedals that spun too fast aren't made good by a flick of the gears" {
+  // In low gear the pedals turn 150 times a minute, and in high gear 75.
+  rpm = 300
+  var bike = Bike.new()
+  _ = bike.pedal(:left, rpm)
+  for _ in 0..5 { bike.tick(rpm) }
+  bike.shift_up()
+  bike.shift_up()
+  expect bike.pedal(:right, rpm) == Stroke { delivered: 0, spun_out: 70_000 }
+}
