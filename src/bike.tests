@@ -112,3 +112,50 @@ test "pedals that spun too fast aren't made good by a flick of the gears" {
   bike.shift_up()
   expect bike.pedal(:right, rpm) == Stroke { delivered: 0, spun_out: 70_000 }
 }
+
+// The most that any pace delivers for each tick without a change of gear, rounded up.
+fn best_steady_power(rpm: Size) -> Int {
+  var best = 0
+  for gear in Gear.all {
+    var bike = Bike { gear }
+    _ = bike.pedal(:left, rpm)
+    for wait in 1..=60 {
+      bike.tick(rpm)
+      best = max(best, bike.stroke(:right, rpm).delivered / wait + 1)
+    }
+  }
+
+  best
+}
+
+fn Bike.shift_to(edit self, gear: Gear) {
+  while @gear.ratio < gear.ratio { @shift_up() }
+  while @gear.ratio > gear.ratio { @shift_down() }
+}
+
+// No stroke adds anything above 440 rpm.
+type WheelSpeed = Int where 0 <= it <= 500
+
+// A number of ticks that are spent in one gear.
+data Spell { gear: Gear, ticks: SpellLength }
+type SpellLength = Int where 1 <= it <= 20
+
+test "no way of changing gear gives more power than the best gear does" (
+  rpm: WheelSpeed,
+  spells: List<Spell>,
+) {
+  best = best_steady_power(rpm)
+  var bike = Bike.new(), waited = 0
+  _ = bike.pedal(:left, rpm)
+  for spell in spells {
+    for _ in 0..spell.ticks {
+      bike.shift_to(spell.gear)
+      bike.tick(rpm)
+      waited += 1
+      for gear in Gear.all {
+        bike.shift_to(gear)
+        expect bike.stroke(:right, rpm).delivered <= best * waited
+      }
+    }
+  }
+}
