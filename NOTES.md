@@ -15,7 +15,7 @@
 ## Other rules
 - A batch is one crate, which holds 3,000 ml. Grinding frees from 40% to 90% of that. It can't be loaded until it's crushed, and loading it starts the next crate.
 - A stroke within 30% of the beat counts in full. An earlier one delivers 40%, and a later one 70%. A stroke before the beat is also smaller, in proportion.
-- Above 80 turns of the pedals a minute, a growing part of each stroke is wasted, and at 110 all of it.
+- Above 80 turns of the pedals a minute, a growing part of each stroke is wasted, and at 110 all of it. A stroke is judged in the lowest gear that the pedals turned in since the last stroke or rest, so shifting up saves only the next one.
 - Pressure also falls slowly as the pulp settles, and the cloth recovers once it's out of the red.
 - The pressure gauge rounds up, so its bar enters the red zone as soon as the cloth is being strained.
 - A burst spills half of the juice that the batch could still give. The batch stays in the press, which is out of use for five seconds.

@@ -25,7 +25,7 @@ The proofs run from a key or a tick, through the game and its round, to the repo
 - The effort that you've pedaled always equals what's in the wheel, put to work and wasted.
 - Only a pedal's key adds energy to the wheel: one stroke, with its own foot. The same foot twice adds none. No other key, tick, pause or change of screen adds any, and a round starts with none.
 - The wheel pays for all grinding, to the millijoule, and at least half a millijoule for each pascal that the press gains. The machine without the belt gets nothing.
-- No pace gives more than a full stroke for each beat, and an early one gives at most 40% of that. Alternating on the beat gives all of it, at up to 80 turns of the pedals a minute. How fast the beat comes is only tested.
+- No pace gives more than a full stroke for each beat, and an early one gives at most 40% of that. Alternating on the beat gives all of it, at up to 80 turns of the pedals a minute, and none of it from 110, even after a flick to a higher gear. How fast the beat comes is only tested.
 
 **Juice**
 - Juice served, in the jug, spilled, in pulp and in uncrushed apples always equals what the round's apples held, to the milliliter.
@@ -47,7 +47,7 @@ The proofs run from a key or a tick, through the game and its round, to the repo
 ## What's only tested
 - That each key does what the table says, on every screen, and that the view passes on each key and tick just once. One test plays a whole round by keys.
 - That the gauges, the beat's marker and the report show their figures, and all else that's drawn.
-- That mashing does less work over a minute and serves fewer cups, and that changing gear pays.
+- That mashing does less work over a minute and serves fewer cups, that changing gear pays, and that flicking between gears gives no more power than the best of them.
 - Which speeds burst the cloth, how much a burst spills, which grind suits each round, and that every blue ribbon can be won.
 - Which kind of waste each loss of effort counts as, when customers come and go, and which ribbon is won.
 - That following the advice wins a ribbon and bursts no cloth.

@@ -42,10 +42,13 @@ pub type Bike {
   pub readonly last_foot: Foot? = none,
   pub readonly last_timing: Timing? = none,
   pub readonly phase: Phase = max_phase,
+  // The lowest gear that the pedals have turned in for this stroke, which the legs had to follow.
+  pub readonly stroke_gear: Gear = :low,
 }
   // Changing gear can't pass for a stroke, or move the pedals.
   claim every method except [pedal] { @last_foot == old @last_foot }
   claim every method except [pedal, tick] { @phase == old @phase }
+  claim every method except [tick] { @stroke_gear == old @stroke_gear }
 
 pub fn Bike.new() -> Bike { Bike {} }
 
@@ -57,7 +60,9 @@ pub fn Bike.shift_down(edit self) {
   @gear = if @gear is :high { :middle } else { :low }
 }
 
-pub fn Bike.cadence(self, rpm: Size) -> Size { max(rpm, starting_rpm) / @gear.ratio }
+fn Gear.cadence(self, rpm: Size) -> Size { max(rpm, starting_rpm) / @ratio }
+
+pub fn Bike.cadence(self, rpm: Size) -> Size { @gear.cadence(rpm) }
 
 pub fn Bike.is_spinning_out(self, rpm: Size) -> Bool { @cadence(rpm) > best_cadence + 10 }
 
@@ -77,6 +82,14 @@ pub fn Bike.is_overdue(self) -> Bool { @phase > beat + leeway }
 pub fn Bike.is_resting(self) -> Bool { @phase == max_phase }
 
 pub fn Bike.tick(edit self, rpm: Size) {
+  // A stroke is judged in a gear that it turned in, and in none higher than any that it turned in.
+  claim @stroke_gear == @gear or (0 < old @phase < max_phase and @stroke_gear == old @stroke_gear)
+  claim @stroke_gear.ratio <= @gear.ratio
+  claim if 0 < old @phase < max_phase { @stroke_gear.ratio <= old @stroke_gear.ratio }
+
+  is_new_stroke = @phase == 0 or @is_resting()
+  if is_new_stroke or @gear.ratio < @stroke_gear.ratio { @stroke_gear = @gear }
+
   beats_per_minute = 2 * @cadence(rpm)
   @phase = min(@phase + beat * beats_per_minute / (60 * ticks.per_second), max_phase)
 }
@@ -98,6 +111,7 @@ fn grip(effort: Energy, cadence: Size) -> Energy {
 // What a push with this foot would come to now.
 pub fn Bike.stroke(self, foot: Foot, rpm: Size) -> Stroke {
   claim if @last_foot == some(foot) { result.delivered == 0 }
+  claim if @stroke_gear.cadence(rpm) >= spun_out_cadence { result.delivered == 0 }
 
   // No pace gives more than a full stroke for each beat, and a hurried one gives 40% at most.
   claim result.effort() <= full_effort and result.delivered * beat <= full_effort * @phase
@@ -108,7 +122,7 @@ pub fn Bike.stroke(self, foot: Foot, rpm: Size) -> Stroke {
   // Keeping the rhythm gives all of that and wastes nothing, while the legs can keep up.
   claim if @last_foot != some(foot)
       and (@phase - beat).abs() <= leeway
-      and @cadence(rpm) <= best_cadence {
+      and @stroke_gear.cadence(rpm) <= best_cadence {
     result.delivered * beat == full_effort * min(@phase, beat)
       and result.effort() == result.delivered
   }
@@ -116,7 +130,7 @@ pub fn Bike.stroke(self, foot: Foot, rpm: Size) -> Stroke {
   // A stroke that's cut short is a smaller one, so pressing keys faster can't add effort.
   effort = full_effort * min(@phase, beat) / beat
   timed = effort * @timing(foot).percent / 100
-  delivered = grip(timed, @cadence(rpm))
+  delivered = grip(timed, @stroke_gear.cadence(rpm))
   Stroke { delivered, off_beat: effort - timed, spun_out: timed - delivered }
 }
 

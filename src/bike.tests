@@ -159,3 +159,21 @@ test "no way of changing gear gives more power than the best gear does" (
     }
   }
 }
+
+test "shifting up saves the next stroke, or this one if the pedals come to rest" {
+  rpm = 240
+  var bike = Bike.new()
+  _ = bike.pedal(:left, rpm)
+  bike.tick(rpm)
+  bike.shift_up()
+  while bike.phase < beat { bike.tick(rpm) }
+  expect bike.stroke(:right, rpm) == Stroke { delivered: 0, spun_out: 70_000 }
+
+  var rested = copy bike
+  for _ in 0..ticks.per_second { rested.tick(rpm) }
+  expect rested.stroke(:right, rpm) == Stroke { delivered: 49_000, off_beat: 21_000 }
+
+  _ = bike.pedal(:right, rpm)
+  while bike.phase < beat { bike.tick(rpm) }
+  expect bike.stroke(:left, rpm) == Stroke { delivered: 70_000 }
+}
