@@ -47,7 +47,9 @@ The proofs run from a key or a tick, through the game and its round, to the repo
 ## What's only tested
 - That each key does what the table says, on every screen, and that the view passes on each key and tick just once. One test plays a whole round by keys.
 - That the gauges, the beat's marker and the report show their figures, and all else that's drawn.
-- That mashing does less work over a minute and serves fewer cups, that changing gear pays, and that flicking between gears gives no more power than the best of them.
+- That mashing does less work over a minute, serves fewer cups at noon, and wins no blue ribbon.
+- That changing gear pays, and that flicking between gears gives no more power than the best of them.
+- That the machine with the belt does take the wheel's energy, and how fine a grind or how tight a press that buys.
 - Which speeds burst the cloth, how much a burst spills, which grind suits each round, and that every blue ribbon can be won.
 - Which kind of waste each loss of effort counts as, when customers come and go, and which ribbon is won.
 - That following the advice wins a ribbon and bursts no cloth.

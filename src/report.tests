@@ -27,6 +27,16 @@ test "every blue ribbon can be won" {
   expect Report.new(player.play(stage, seed: each(1, 2, 3))).ribbon() == :blue
 }
 
+test "mashing wins no blue ribbon, with any of a spread of grinds and dregs" {
+  masher = Player {
+    fineness: each(0, 20, 40, 60, 80, 100),
+    dregs: each(200, 500, 800),
+    stroke_at: 300,
+  }
+
+  expect Report.new(masher.play(each(Stage.all))).ribbon() != :blue
+}
+
 test "each bad habit shows in its own line of the report" {
   good = Player { fineness: 50, dregs: 600 }
   usual = Report.new(good.play(:noon))
