@@ -3,6 +3,9 @@
 ## Open questions about the spec
 - The spec's juice sum has no place for apples that haven't been ground. The report gives them a line of their own, so that the sum covers every apple delivered for the round.
 - The spec doesn't say what effort is "wasted". Here it's what goes into mistimed strokes, pedals that spin too fast to push, friction, and a machine with nothing to do. Energy that's still in the wheel at closing is listed apart.
+- Is squeezing spent pulp a waste of effort? Today it counts as work, as does the pressure that's lost in a burst. A player who kept the belt on the last few milliliters got 45% of "Put to work" that way. The alternative is to count it as idling below some amount of juice, which the owner would have to choose.
+- Should the jug ever fill? Customers take juice faster than the mill makes it, and no scripted round has had more than 310 ml in the jug. So stored juice, the overflow and its warning hardly come into play. Fewer customers or a smaller jug would change that.
+- Should mashing cost more in the slow rounds? It can win a red ribbon in the morning and the evening, where apples run out before power does. Higher goals or a weaker early stroke would stop that.
 
 ## Rules that must always hold
 1. The machines use only energy that I pedaled into the wheel, and only the one with the belt gets any.
@@ -19,8 +22,10 @@
 - Pressure also falls slowly as the pulp settles, and the cloth recovers once it's out of the red.
 - The pressure gauge rounds up, so its bar enters the red zone as soon as the cloth is being strained.
 - A burst spills half of the juice that the batch could still give. The batch stays in the press, which is out of use for five seconds.
-- The jug holds eight cups, and overflows. Cups are poured automatically, for the customer at the front.
+- The jug holds eight cups, and overflows. Cups are poured automatically, one every 0.4 seconds, for the customer at the front. One that fills after the last pouring stays in the jug, and doesn't count.
 - Customers order one to three cups, and leave when their patience runs out. Cups from an unfinished order still count.
 - A round starts at the first stroke and always runs its full time. Nothing carries over, and a round that's retried doesn't count.
 - The report rounds each figure for effort to 0.1 kJ, so its lines may miss the total by a little.
 - The game stands still while the window is too small.
+- Alt with a key counts as Esc and then that key, so Alt-R restarts a round that's being played.
+- With fewer than 256 colors, the beat's marker doesn't change color when a stroke is overdue.
