@@ -1,11 +1,7 @@
 # Notes
 
 ## Open questions about the spec
-- The spec's juice sum has no place for apples that haven't been ground. The report gives them a line of their own, so that the sum covers every apple delivered for the round.
-- The spec doesn't say what effort is "wasted". Here it's what goes into mistimed strokes, pedals that spin too fast to push, friction, and a machine with nothing to do. Energy that's still in the wheel at closing is listed apart.
-- Is squeezing spent pulp a waste of effort? Today it counts as work, as does the pressure that's lost in a burst. A player who kept the belt on the last few milliliters got 45% of "Put to work" that way. The alternative is to count it as idling below some amount of juice, which the owner would have to choose.
-- Should the jug ever fill? Customers take juice faster than the mill makes it, and no scripted round has had more than 310 ml in the jug. So stored juice, the overflow and its warning hardly come into play. Fewer customers or a smaller jug would change that.
-- Should mashing cost more in the slow rounds? It can win a red ribbon in the morning and the evening, where apples run out before power does. Higher goals or a weaker early stroke would stop that.
+None.
 
 ## Rules that must always hold
 1. The machines use only energy that I pedaled into the wheel, and only the one with the belt gets any.
@@ -14,6 +10,7 @@
 4. The cloth bursts if I squeeze too fast, and never while I keep the pressure out of the red.
 5. Only alternating the two keys turns the wheel, and mashing them is worse than keeping the rhythm.
 6. The report says what really happened: every cup it counts is a full one that a customer got, and its juice and effort add up.
+7. The press gains pressure only from energy that it took from the wheel, whether or not its pulp is spent.
 
 ## Other rules
 - A batch is one crate, which holds 3,000 ml. Grinding frees from 40% to 90% of that. It can't be loaded until it's crushed, and loading it starts the next crate.
@@ -25,6 +22,11 @@
 - The jug holds eight cups, and overflows. Cups are poured automatically, one every 0.4 seconds, for the customer at the front. One that fills after the last pouring stays in the jug, and doesn't count.
 - Customers order one to three cups, and leave when their patience runs out. Cups from an unfinished order still count.
 - A round starts at the first stroke and always runs its full time. Nothing carries over, and a round that's retried doesn't count.
+- A batch is spent when it can give less than 50 ml, going by the press's "Can give" figure at the moment that the screw is driven. The press works on it as on any other, but the report puts that energy under "Spent pulp". An empty press, or one whose cloth is being replaced, counts as "Idle machine".
+- With no apples left, the coach says to coax out the final drops only until the batch is spent. From 49 ml down to 1 it says that the pulp is spent. Warnings come first.
+- Wasted effort is what goes into mistimed strokes, pedals that spin too fast to push, friction, a machine with nothing to do, and spent pulp. Pressure that's lost in a burst counts as work. Energy that's still in the wheel at closing is listed apart.
+- The report gives uncrushed apples a line of their own, so that its juice covers every apple delivered for the round.
+- Mashing may win a red ribbon in the slow rounds, but never a blue.
 - The report rounds each figure for effort to 0.1 kJ, so its lines may miss the total by a little.
 - The game stands still while the window is too small.
 - Alt with a key counts as Esc and then that key, so Alt-R restarts a round that's being played.
