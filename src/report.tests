@@ -18,6 +18,24 @@ test "a ribbon is won on reaching its number of cups" {
   expect ribbons.join(" ") == "none white white red red blue"
 }
 
+test "a cup that fills just before closing is served, and wins the blue ribbon" {
+  var played =
+    Player { fineness: 95, dregs: 500, eases_at: 105 }.play(:morning, ticks: round.length - 1)
+  before = Report.new(played)
+  expect before.cups == 19 and played.line.waiting[0].cups_wanted == 1
+
+  played.tick()
+  report = Report.new(played)
+  expect (report.cups, report.juice.served, report.juice.stored) == (20, 5000, 7)
+  expect report.satisfied == before.satisfied + 1 and report.ribbon() == :blue
+}
+
+test "a cup that's a milliliter short at closing stays in the jug" {
+  player = Player { fineness: 45, dregs: 500, changes_gear: false, eases_at: 105 }
+  report = Report.new(player.play(:morning))
+  expect (report.cups, report.juice.stored) == (19, 249) and report.ribbon() == :red
+}
+
 test "every blue ribbon can be won" {
   (stage, player) = each(
     (Stage.morning, Player { fineness: 55, dregs: 350 }),
