@@ -27,6 +27,8 @@ pub type Round {
 }
   // Every cup that a customer gets is a full one, and none is poured for nobody.
   claim @mill.served == @line.cups_served * cup
+  // No round ends with a full cup in the jug while someone in line wants one.
+  claim if @elapsed >= length { @mill.jug < cup or @line.waiting.is_empty() }
   claim @mill.crates_delivered == @stage.crates
   claim every method except [tick] { identical(@line, old @line) and @elapsed == old @elapsed }
   claim every method except [act] { is_unpedaled(old @mill, @mill) }
