@@ -11,6 +11,7 @@ None.
 5. Only alternating the two keys turns the wheel, and mashing them is worse than keeping the rhythm.
 6. The report says what really happened: every cup it counts is a full one that a customer got, and its juice and effort add up.
 7. The press gains pressure only from energy that it took from the wheel, whether or not its pulp is spent.
+8. No round ends with a full cup in the jug while someone in line wants one.
 
 ## Other rules
 - A batch is one crate, which holds 3,000 ml. Grinding frees from 40% to 90% of that. It can't be loaded until it's crushed, and loading it starts the next crate.
@@ -19,7 +20,7 @@ None.
 - Pressure also falls slowly as the pulp settles, and the cloth recovers once it's out of the red.
 - The pressure gauge rounds up, so its bar enters the red zone as soon as the cloth is being strained.
 - A burst spills half of the juice that the batch could still give. The batch stays in the press, which is out of use for five seconds.
-- The jug holds eight cups, and overflows. Cups are poured automatically, one every 0.4 seconds, for the customer at the front. One that fills after the last pouring stays in the jug, and doesn't count.
+- The jug holds eight cups, and overflows. Cups are poured automatically, one every 0.4 seconds, for the customer at the front. When time runs out, every full cup in the jug is poured at once for those still in line, from the front, and counts like any other. Nothing else happens after closing.
 - Customers order one to three cups, and leave when their patience runs out. Cups from an unfinished order still count.
 - A round starts at the first stroke and always runs its full time. Nothing carries over, and a round that's retried doesn't count.
 - A batch is spent when it can give less than 50 ml, going by the press's "Can give" figure at the moment that the screw is driven. The press works on it as on any other, but the report puts that energy under "Spent pulp". An empty press, or one whose cloth is being replaced, counts as "Idle machine".

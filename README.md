@@ -42,6 +42,7 @@ The proofs run from a key or a tick, through the game and its round, to the repo
 
 **The report**
 - A report's cups are 250 ml each, and each went to a customer in the line. An order counts as filled only with its last cup.
+- No round ends with a full cup in the jug while someone in line wants one. The last pouring serves as many cups as the jug holds or the line wants, from the front, and does nothing else to the mill.
 - Each of its figures is the round's own, and its juice and its effort add up to their totals, before effort is rounded for the screen. The day's results keep those same reports.
 
 ## What's only tested

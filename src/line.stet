@@ -19,9 +19,22 @@ pub type Line {
   claim every method except [serve] { is_unserved(old self, self) }
   claim every method except [add_customer] { @arrivals == old @arrivals }
 
-pub spec fn is_unserved(was: Line, now: Line) -> Bool {
+spec fn is_unserved(was: Line, now: Line) -> Bool {
   now.cups_served == was.cups_served and now.satisfied == was.satisfied
 }
+
+// Cups went to the front of the line, and those who left had their orders filled. Nobody came.
+pub spec fn is_served_in_turn(was: Line, now: Line) -> Bool {
+  cups = now.cups_served - was.cups_served
+  filled = now.satisfied - was.satisfied
+  0 <= filled <= cups
+    and now.arrivals == was.arrivals
+    and now.cups_wanted() == was.cups_wanted() - cups
+    and now.waiting.size == was.waiting.size - filled
+    and every place in 1..now.waiting.size { now.waiting[place] == was.waiting[filled + place] }
+}
+
+pub spec fn Line.cups_wanted(self) -> Int { @waiting.sum(customer => customer.cups_wanted) }
 
 pub fn Line.new(rng: random.Rng) -> Line { Line { rng } }
 
@@ -59,8 +72,7 @@ pub fn Line.serve(edit self) {
   proved require not @waiting.is_empty()
 
   claim @cups_served == old @cups_served + 1
-  claim @waiting.sum(customer => customer.cups_wanted)
-    == (old @waiting).sum(customer => customer.cups_wanted) - 1
+  claim @cups_wanted() == (old self).cups_wanted() - 1
 
   // An order is filled by its last cup, and only then does the customer go.
   claim if (old @waiting)[0].cups_wanted == 1 {

@@ -4,6 +4,13 @@ fn line_of(patiences: [Int], seed: Int = 1) -> Line {
   line
 }
 
+// Its customers have these orders, from the front, and time to spare.
+pub fn line_wanting(orders: [Order]) -> Line {
+  var line = Line { orders: copy orders, rng: random.new(1) }
+  for _ in orders { line.add_customer(1000) }
+  line
+}
+
 test "every three customers want six cups" (seed: Int) {
   for group in line_of([9; 6], seed).waiting.chunks(3) {
     expect group.sum(customer => customer.cups_wanted) == 6

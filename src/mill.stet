@@ -100,6 +100,11 @@ pub spec fn is_pressed_once(was: Mill, now: Mill) -> Bool {
     and now.spilled == was.spilled + outflow - caught
 }
 
+// Nothing changed but the juice in the jug and the juice served.
+pub spec fn is_only_poured(was: Mill, now: Mill) -> Bool {
+  now == Mill { ..was, jug: now.jug, served: now.served }
+}
+
 pub fn Mill.new(crates: Size) -> Mill {
   claim result.crates_delivered == crates and result.wheel.pedaled == 0
 
@@ -193,7 +198,7 @@ fn Mill.drive_machine(edit self) {
 pub fn Mill.pour_cup(edit self) -> Bool {
   claim result == (old @jug >= cup)
   claim @served == old @served + (if result { cup } else { 0 })
-  claim self == Mill { ..old self, jug: @jug, served: @served }
+  claim is_only_poured(old self, self)
 
   if @jug < cup { return false }
   @jug -= cup

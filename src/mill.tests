@@ -1,4 +1,19 @@
 import ./ticks
+import ./wheel { Stroke }
+
+// Its jug holds this much, which came from its first crate. Nothing is moving.
+pub fn mill_with_juice(crates: Size, jug: Juice) -> Mill {
+  var wheel = Wheel.new()
+  wheel.push(Stroke { delivered: grinder.crushing_work })
+  wheel.spend(grinder.crushing_work, grinder.crushing_work)
+  Mill {
+    ..Mill.new(crates),
+    wheel,
+    grinder: Grinder.new(crates - 1),
+    jug,
+    discarded: crate_juice - jug,
+  }
+}
 
 // Pedals on the beat.
 fn Mill.ride(edit self, seconds: Int) {

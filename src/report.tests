@@ -95,6 +95,12 @@ fn is_at_the_stall(stage: Stage, customer: Int, tick: Int) -> Bool {
   0 <= tick - 25 * stage.gap * customer < 25 * stage.patience
 }
 
+fn front_of_line(stage: Stage, owed: [Int], tick: Int) -> Int? {
+  List
+    .filled_by(owed.size, customer => is_at_the_stall(stage, customer, tick) and owed[customer] > 0)
+    .find(true)
+}
+
 test "the orders filled agree with a plain book of who got each cup" {
   stage = each(Stage.all)
   seed: u64 = each(1, 2, 3)
@@ -103,17 +109,14 @@ test "the orders filled agree with a plain book of who got each cup" {
   for tick in 0..round.length {
     for action in player.actions(played.mill) { played.act(action) }
     played.tick()
-    if played.mill.served == 250 * cups { continue }
-
-    cups += 1
-    present = List.filled_by(
-      owed.size,
-      customer => is_at_the_stall(stage, customer, tick) and owed[customer] > 0,
-    )
-    owed[present.find(true) else panic("a cup was poured for nobody")] -= 1
+    while played.mill.served > 250 * cups {
+      cups += 1
+      owed[front_of_line(stage, owed, tick) else panic("a cup was poured for nobody")] -= 1
+    }
   }
 
   report = Report.new(played)
+  expect report.juice.stored < 250 or front_of_line(stage, owed, round.length - 1) is none
   expect report.cups == cups and report.customers == owed.size
   expect report.satisfied == owed.count(left => left == 0)
 }

@@ -1,9 +1,9 @@
 // One round of the fair: the mill and its customers, against the clock.
 import random
-import ./line { Line, is_unserved }
+import ./line { Line, is_served_in_turn }
 import ./mill {
-  Action, Mill, cup, is_paid_for, is_pedaled_by, is_pressed_once, is_unpedaled, is_unpressed,
-  is_unworked,
+  Action, Mill, cup, is_only_poured, is_paid_for, is_pedaled_by, is_pressed_once, is_unpedaled,
+  is_unpressed, is_unworked,
 }
 import ./ticks
 
@@ -66,10 +66,9 @@ pub fn Round.tick(edit self) {
   claim if old @elapsed < length { is_pressed_once(old @mill, @mill) } else { @mill == old @mill }
   claim @elapsed == old @elapsed + (if old @elapsed < length { 1 } else { 0 })
 
-  // An order is only counted as a cup is handed over.
-  claim is_unserved(old @line, @line)
-    or (@line.cups_served == old @line.cups_served + 1
-      and @line.satisfied <= old @line.satisfied + 1)
+  // An order is only counted as a cup is handed over, and until closing that's one at a time.
+  claim 0 <= @line.satisfied - old @line.satisfied <= @line.cups_served - old @line.cups_served
+  claim if old @elapsed != length - 1 { @line.cups_served <= old @line.cups_served + 1 }
 
   // Nobody is kept waiting past a pouring while the jug holds a cup.
   claim if old @elapsed < length and old @elapsed % pouring_interval == 0 {
@@ -84,9 +83,28 @@ pub fn Round.tick(edit self) {
     @line.add_customer(@stage.patience * ticks.per_second)
   }
 
-  if @elapsed % pouring_interval == 0 and not @line.waiting.is_empty() {
-    if @mill.pour_cup() { @line.serve() }
-  }
+  if @elapsed % pouring_interval == 0 { _ = serve_cup(edit @mill, edit @line) }
 
   @elapsed += 1
+  if @elapsed == length { serve_last_cups(edit @mill, edit @line) }
+}
+
+// Returns false if nobody is waiting, or the jug doesn't hold a full cup.
+fn serve_cup(edit machines: Mill, edit customers: Line) -> Bool {
+  if customers.waiting.is_empty() or not machines.pour_cup() { return false }
+  customers.serve()
+  true
+}
+
+fn serve_last_cups(edit machines: Mill, edit customers: Line) {
+  // It serves as many cups as the jug holds or the line wants, and nothing else happens.
+  claim customers.cups_served - old customers.cups_served
+    == min(old machines.jug / cup, (old customers).cups_wanted())
+  claim is_served_in_turn(old customers, customers) and is_only_poured(old machines, machines)
+
+  while serve_cup(edit machines, edit customers) {
+    invariant is_served_in_turn(old customers, customers) and is_only_poured(old machines, machines)
+    invariant machines.served - old machines.served
+      == (customers.cups_served - old customers.cups_served) * cup
+  }
 }

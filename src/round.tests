@@ -1,3 +1,5 @@
+import ./line { Order, line_wanting }
+import ./mill { mill_with_juice }
 import ./player { Player }
 
 fn cups(stage: Stage, player: Player) -> Int { player.play(stage).line.cups_served }
@@ -13,6 +15,50 @@ test "a round lasts two minutes, and then nothing changes" {
   round.act(:throw_belt)
   round.tick()
   expect round.mill == at_closing and round.seconds_left() == 0
+}
+
+data Closing { cups: Int, orders_filled: Int, jug: Int, still_wanted: List<Order> }
+
+fn closing(jug: Size, orders: [Order]) -> Closing {
+  var round = Round {
+    stage: :morning,
+    mill: mill_with_juice(3, jug),
+    line: line_wanting(orders),
+    elapsed: length - 1,
+  }
+
+  round.tick()
+  Closing {
+    cups: round.line.cups_served,
+    orders_filled: round.line.satisfied,
+    jug: round.mill.jug,
+    still_wanted: round.line.waiting.map(customer => customer.cups_wanted),
+  }
+}
+
+test closing {
+  800, [1, 3]        => Closing { cups: 3, orders_filled: 1, jug: 50, still_wanted: [1] }
+  800, []            => Closing { cups: 0, orders_filled: 0, jug: 800, still_wanted: [] }
+  800, [2]           => Closing { cups: 2, orders_filled: 1, jug: 300, still_wanted: [] }
+  250, [3, 1]        => Closing { cups: 1, orders_filled: 0, jug: 0, still_wanted: [2, 1] }
+  2000, [3, 3, 2, 1] => Closing { cups: 8, orders_filled: 3, jug: 0, still_wanted: [1] }
+}
+
+test "until closing, cups are poured one every 0.4 seconds" {
+  var round = Round {
+    stage: :morning,
+    mill: mill_with_juice(3, 2000),
+    line: line_wanting([3, 3, 3]),
+    elapsed: length - 30,
+  }
+
+  var poured_at = List<Int>()
+  while not round.is_over() {
+    round.tick()
+    poured_at.grow_to(round.line.cups_served, length - round.elapsed)
+  }
+
+  expect poured_at == [29, 19, 9, 0, 0, 0, 0, 0]
 }
 
 test "with no juice, customers come and go" {
