@@ -2,6 +2,7 @@
 import sockets { FakeSignals }
 import system { FakeEnv, FakeLog, FakeStdin, FakeStdout }
 import unix { FakeTerminal }
+import extra/tui
 
 with Env = FakeEnv.new(),
   Log = FakeLog.new(),
@@ -17,6 +18,23 @@ test "q quits, and the terminal is put back" {
   Stdin.after(2s, "q")
   expect main() == 0 and Terminal.mode is :normal
   expect Stdout.out.contains("Grinder")
+}
+
+// What was on the screen just before the program gave the terminal back.
+fn last_screen() -> Text {
+  (drawn, _) = Stdout.out.cut_bytes("\x1b[?1049l")
+  var pane = tui.Pane.new(80, 24, 0)
+  _ = pane.push(drawn)
+  pane.frame(0).text()
+}
+
+test "an overdue stroke shows with no color, with 16 colors and with 256" {
+  run_as_written()
+  (name, value) = each(("NO_COLOR", "1"), ("TERM", "xterm"), ("TERM", "xterm-256color"))
+  Env.vars[name] = value
+  Stdin.after(1s, "\rf")
+  Stdin.after(3s, "q")
+  expect main() == 0 and last_screen().contains("← ············▒▒▒▒▒▒▒▒! →")
 }
 
 test "Ctrl-C isn't a success" {
