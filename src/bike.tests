@@ -80,7 +80,9 @@ test "the beat is two strokes to each turn of the pedals, and never slower than 
   expect bike.phase >= beat
 }
 
-fn timing_at(phase: Phase) -> Timing { Bike { last_foot: :left, phase }.timing(:right) }
+pub fn bike_at(phase: Phase, last_foot: Foot?) -> Bike { Bike { last_foot, phase } }
+
+fn timing_at(phase: Phase) -> Timing { bike_at(phase, :left).timing(:right) }
 
 test timing_at {
   699  => :early

@@ -1,3 +1,4 @@
+import ./bike { Foot, bike_at }
 import ./player { Player }
 import ./pulp { Pulp }
 import ./round { Stage }
@@ -184,6 +185,27 @@ test "a stroke with the marker in the green is on the beat, until the marker tur
     } else if marker < 11 {
       expect struck.last_timing == :early
     }
+  }
+}
+
+// The marker's place on its track, from the left, and how it looks.
+fn read_marker(pedals: Bike) -> (Int, Char, Color) {
+  var frame = paint.blank_screen()
+  draw_beat(edit frame, 2, pedals)
+  track = cells_in(frame, 16)[4..25]
+  expect track.count(cell => cell.0 is '·' | '▒') == 20
+
+  place = track.find_where(cell => cell.0 is not '·' | '▒') else panic("there's no marker")
+  (place, track[place].0, track[place].1)
+}
+
+test "at every phase, the marker's shape alone says whether a stroke would be too late" {
+  last_foot: Foot? = each(none, some(Foot.left), some(Foot.right))
+  for phase in 0..=bike.max_phase {
+    var pedals = bike_at(phase, last_foot)
+    (_, glyph, _) = read_marker(pedals)
+    _ = pedals.pedal(pedals.next_foot(), 0)
+    expect (phase, glyph) == (phase, if pedals.last_timing == :late { '!' } else { '█' })
   }
 }
 
