@@ -31,4 +31,4 @@ None.
 - The report rounds each figure for effort to 0.1 kJ, so its lines may miss the total by a little.
 - The game stands still while the window is too small.
 - Alt with a key counts as Esc and then that key, so Alt-R restarts a round that's being played.
-- With fewer than 256 colors, the beat's marker doesn't change color when a stroke is overdue.
+- On every terminal, the beat's marker is `!` just when a stroke with the other foot would be too late, and otherwise a solid block. It also turns amber, but only with 256 colors.

@@ -9,7 +9,7 @@ It needs a terminal of at least 80 by 24, and looks best with 256 colors. It sav
 
 | Key | What it does |
 |-|-|
-| ← and →, or F and J | Pedal, with each foot in turn, as the marker reaches the green |
+| ← and →, or F and J | Pedal, with each foot in turn, as the marker reaches the green. It turns to `!` once you're late |
 | ↓ and ↑, or D and K | Change gear |
 | Space | Throw the belt between the grinder and the press |
 | Enter | Load the press with the ground batch, and throw out the old one |
@@ -47,7 +47,7 @@ The proofs run from a key or a tick, through the game and its round, to the repo
 
 ## What's only tested
 - That each key does what the table says, on every screen, and that the view passes on each key and tick just once. One test plays a whole round by keys.
-- That the gauges, the beat's marker and the report show their figures, and all else that's drawn.
+- That the gauges, the beat's marker and the report show their figures, that the marker is `!` just when a stroke would be too late, and all else that's drawn.
 - That mashing does less work over a minute, serves fewer cups at noon, and wins no blue ribbon.
 - That changing gear pays, and that flicking between gears gives no more power than the best of them.
 - That the machine with the belt does take the wheel's energy, and how fine a grind or how tight a press that buys.

@@ -94,7 +94,7 @@ pub fn Bike.tick(edit self, rpm: Size) {
   @phase = min(@phase + beat * beats_per_minute / (60 * ticks.per_second), max_phase)
 }
 
-fn Bike.timing(self, foot: Foot) -> Timing {
+pub fn Bike.timing(self, foot: Foot) -> Timing {
   if @last_foot is none { return :on_beat }
   if @last_foot == some(foot) { return :wrong_foot }
   if @phase < beat - leeway { :early } else if @is_overdue() { :late } else { :on_beat }

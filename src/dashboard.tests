@@ -167,27 +167,6 @@ test "the goal is the next ribbon up" {
   }
 }
 
-test "a stroke with the marker in the green is on the beat, until the marker turns amber" {
-  var pedals = Bike.new(), frame = paint.blank_screen()
-  _ = pedals.pedal(:left, 0)
-  rpm = each(0, 130, 160)
-  while not pedals.is_resting() {
-    pedals.tick(rpm)
-    draw_beat(edit frame, 2, pedals)
-    track = cells_in(frame, 16)[4..25]
-    marker = track.find_where(cell => cell.0 == '█') else panic("there's no marker")
-
-    var struck = copy pedals
-    _ = struck.pedal(:right, rpm)
-    expect (track[marker].1 == amber) == (struck.last_timing == :late)
-    if marker >= 12 {
-      expect struck.last_timing != :early
-    } else if marker < 11 {
-      expect struck.last_timing == :early
-    }
-  }
-}
-
 // The marker's place on its track, from the left, and how it looks.
 fn read_marker(pedals: Bike) -> (Int, Char, Color) {
   var frame = paint.blank_screen()
@@ -199,6 +178,25 @@ fn read_marker(pedals: Bike) -> (Int, Char, Color) {
   (place, track[place].0, track[place].1)
 }
 
+test "a stroke with the marker in the green is on the beat, until the marker turns amber" {
+  var pedals = Bike.new()
+  _ = pedals.pedal(:left, 0)
+  rpm = each(0, 130, 160)
+  while not pedals.is_resting() {
+    pedals.tick(rpm)
+    (marker, _, color) = read_marker(pedals)
+
+    var struck = copy pedals
+    _ = struck.pedal(:right, rpm)
+    expect (color == amber) == (struck.last_timing == :late)
+    if marker >= 12 {
+      expect struck.last_timing != :early
+    } else if marker < 11 {
+      expect struck.last_timing == :early
+    }
+  }
+}
+
 test "at every phase, the marker's shape alone says whether a stroke would be too late" {
   last_foot: Foot? = each(none, some(Foot.left), some(Foot.right))
   for phase in 0..=bike.max_phase {
@@ -207,6 +205,16 @@ test "at every phase, the marker's shape alone says whether a stroke would be to
     _ = pedals.pedal(pedals.next_foot(), 0)
     expect (phase, glyph) == (phase, if pedals.last_timing == :late { '!' } else { '█' })
   }
+}
+
+test "the marker is solid at 30% past the beat, `!` after that, and solid after the next stroke" {
+  expect read_marker(bike_at(1300, :left)) == (20, '█', cream)
+
+  var pedals = bike_at(each(1301, bike.max_phase), :left)
+  expect read_marker(pedals) == (20, '!', amber)
+
+  _ = pedals.pedal(:right, 0)
+  expect read_marker(pedals) == (20, '█', cream)
 }
 
 test grind_name {
