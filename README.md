@@ -16,7 +16,7 @@ It needs a terminal of at least 80 by 24, and looks best with 256 colors. It sav
 | P or Esc | Pause. R then restarts the round |
 | Q | Quit |
 
-The beat quickens with the wheel, so shift up before it outruns your legs. Fine pulp has more juice to give, but drains slowly, and a screw that outruns the draining takes the pressure into the red, where the cloth soon bursts. A tight press keeps dripping by itself, so grind the next batch while you wait.
+The beat quickens with the wheel, so shift up before it outruns your legs. Fine pulp has more juice to give, but drains slowly, and a screw that outruns the draining takes the pressure into the red, where the cloth soon bursts. A tight press keeps dripping by itself, so grind the next batch while you wait. Once a batch can give less than 50 ml it's spent, and squeezing it is wasted effort.
 
 ## What's proved
 The proofs run from a key or a tick, through the game and its round, to the report's figures. They stop short of the terminal, the timer and the drawing.
@@ -24,7 +24,8 @@ The proofs run from a key or a tick, through the game and its round, to the repo
 **Energy**
 - The effort that you've pedaled always equals what's in the wheel, put to work and wasted.
 - Only a pedal's key adds energy to the wheel: one stroke, with its own foot. The same foot twice adds none. No other key, tick, pause or change of screen adds any, and a round starts with none.
-- The wheel pays for all grinding, to the millijoule, and at least half a millijoule for each pascal that the press gains. The machine without the belt gets nothing.
+- The wheel pays for all grinding, to the millijoule, and at least half a millijoule for each pascal that the press gains, whether or not its pulp is spent. The machine without the belt gets nothing.
+- All that the screw takes from the wheel counts as work if the batch can give 50 ml or more, as spent pulp if it can give less, and as idling if the press is empty or its cloth is being replaced.
 - No pace gives more than a full stroke for each beat, and an early one gives at most 40% of that. Alternating on the beat gives all of it, at up to 80 turns of the pedals a minute, and none of it from 110, even after a flick to a higher gear. How fast the beat comes is only tested.
 
 **Juice**
@@ -52,7 +53,7 @@ The proofs run from a key or a tick, through the game and its round, to the repo
 - That changing gear pays, and that flicking between gears gives no more power than the best of them.
 - That the machine with the belt does take the wheel's energy, and how fine a grind or how tight a press that buys.
 - Which speeds burst the cloth, how much a burst spills, which grind suits each round, and that every blue ribbon can be won.
-- Which kind of waste each loss of effort counts as, when customers come and go, and which ribbon is won.
+- Which kind of waste each other loss of effort counts as, when customers come and go, and which ribbon is won.
 - That following the advice wins a ribbon and bursts no cloth.
 
 Overflow and indexes that the compiler can't rule out are checked at run time, and the proofs say nothing of a call that fails such a check.

@@ -31,8 +31,9 @@ pub type Mill {
     == @crates_delivered * crate_juice
   claim @jug <= jug_capacity
   // The wheel has paid for every batch that was crushed, the one in the grinder and the pressure.
+  // Only the pressure can have come from energy that went into spent pulp.
   claim 2 * ((@crates_delivered - @grinder.crates) * grinder.crushing_work + @grinder.work)
-      + @press.pressure
+      + max(@press.pressure - 2 * @wheel.waste.spent_pulp, 0)
     <= 2 * @wheel.worked
   claim every pub method except [act] { is_unpedaled(old self, self) }
   claim every pub method except [tick] { is_unworked(old self, self) }
@@ -60,21 +61,42 @@ pub spec fn is_pedaled_by(was: Mill, now: Mill, action: Action) -> Bool {
 // Neither machine was driven, and the next stroke has come no nearer.
 pub spec fn is_unworked(was: Mill, now: Mill) -> Bool {
   now.wheel.worked == was.wheel.worked
+    and now.wheel.waste.spent_pulp == was.wheel.waste.spent_pulp
+    and now.wheel.waste.idling == was.wheel.waste.idling
     and now.grinder.work <= was.grinder.work
     and now.press.pressure <= was.press.pressure
     and now.bike.phase <= was.bike.phase
 }
 
-// What's counted as work came out of the wheel, and only the machine with the belt got it.
+// What's counted as work or as spent pulp came out of the wheel, and only the machine with the belt
+// got it.
 pub spec fn is_paid_for(was: Mill, now: Mill) -> Bool {
-  paid = now.wheel.worked - was.wheel.worked
+  worked = now.wheel.worked - was.wheel.worked
+  spent_pulp = now.wheel.waste.spent_pulp - was.wheel.waste.spent_pulp
+  paid = worked + spent_pulp
   rise = now.press.pressure - was.press.pressure
-  0 <= paid <= was.wheel.stored - now.wheel.stored
+  worked >= 0
+    and spent_pulp >= 0
+    and paid <= was.wheel.stored - now.wheel.stored
     and now.grinder.crates == was.grinder.crates
     and match was.belt {
-      :grinder => now.grinder.work == was.grinder.work + paid and rise <= 0
+      :grinder => now.grinder.work == was.grinder.work + worked and spent_pulp == 0 and rise <= 0
       :press => now.grinder.work == was.grinder.work and rise <= 2 * paid
     }
+}
+
+// All that the wheel lost, apart from friction, went on the one line of the report that fits the
+// press. A tick drains it before it drives the screw, so `now` has the batch that the screw met.
+spec fn is_screw_counted_fairly(was: Mill, now: Mill) -> Bool {
+  friction = now.wheel.waste.friction - was.wheel.waste.friction
+  drawn = was.wheel.stored - now.wheel.stored - friction
+  match now.press.pulp {
+    some(batch) if now.press.mending == 0 and batch.free >= 50 =>
+      now.wheel.worked == was.wheel.worked + drawn
+    some(_) if now.press.mending == 0 =>
+      now.wheel.waste.spent_pulp == was.wheel.waste.spent_pulp + drawn
+    else => now.wheel.waste.idling == was.wheel.waste.idling + drawn
+  }
 }
 
 // No juice left the pulp, and the cloth came to no harm.
@@ -159,6 +181,7 @@ pub fn Mill.tick(edit self) {
   claim if old @belt is :press { @grinder == old @grinder }
   claim if old @belt is :grinder { @press.pressure <= old @press.pressure }
 
+  claim if old @belt is :press { is_screw_counted_fairly(old self, self) }
   claim is_pressed_once(old self, self)
 
   // Juice is spilled only by a burst or a full jug.
@@ -189,7 +212,12 @@ fn Mill.drive_machine(edit self) {
     }
     :press => {
       drawn = @wheel.supply(@press.demand(rpm))
-      @wheel.spend(drawn, @press.squeeze(drawn))
+      squeezed = @press.squeeze(drawn)
+      if @press.has_spent_pulp() {
+        @wheel.spend(drawn, useful: 0, spent_pulp: squeezed)
+      } else {
+        @wheel.spend(drawn, useful: squeezed)
+      }
     }
   }
 }

@@ -15,6 +15,16 @@ pub fn mill_with_juice(crates: Size, jug: Juice) -> Mill {
   }
 }
 
+// Its last batch is in the press, at this pressure, and has the belt. The wheel is at 200 rpm.
+pub fn mill_on_last_batch(free: pulp.BatchJuice, pressure: pulp.Pressure) -> Mill {
+  var press = Press.new(), wheel = Wheel.new()
+  _ = press.load(Pulp { fineness: 0, free, bound: crate_juice - free })
+  work = grinder.crushing_work + press.squeeze(pressure / 2)
+  wheel.push(Stroke { delivered: work + 640_000 })
+  wheel.spend(work, work)
+  Mill { ..Mill.new(1), wheel, belt: :press, grinder: Grinder.new(0), press }
+}
+
 // Pedals on the beat.
 fn Mill.ride(edit self, seconds: Int) {
   for _ in 0..seconds * ticks.per_second {
@@ -129,4 +139,49 @@ test "mashing at any steady rate from 5 keys a second does under half the work o
   interval = each(1..=5)
   mashing = work_in_a_minute((_, tick) => tick % interval == 0)
   expect 0 < 2 * mashing < work_in_a_minute((mill, _) => mill.bike.phase >= bike.beat - 100)
+}
+
+// How much has been put to work, put into spent pulp and lost to idling since `start`.
+fn Mill.effort_since(self, start: Mill) -> (Int, Int, Int) {
+  (
+    @wheel.worked - start.wheel.worked,
+    @wheel.waste.spent_pulp - start.wheel.waste.spent_pulp,
+    @wheel.waste.idling - start.wheel.waste.idling,
+  )
+}
+
+test "the screw's energy is work from 50 ml and spent pulp below that, and squeezes just as hard" {
+  (free, effort) = each((50, (1200, 0, 0)), (49, (0, 1200, 0)), (0, (0, 1200, 0)))
+  start = mill_on_last_batch(free, 0)
+  var mill = copy start
+  mill.tick()
+  expect mill.effort_since(start) == effort
+  expect mill.press.pressure == 2400 and mill.wheel.stored == 638_362
+}
+
+test "a batch that drains below 50 ml is spent by the time that tick drives the screw" {
+  start = mill_on_last_batch(50, 600_000)
+  var mill = copy start
+  mill.tick()
+  (worked, spent_pulp, idling) = mill.effort_since(start)
+  expect mill.press.pulp?.free == 49 and worked == 0 and spent_pulp > 0 and idling == 0
+}
+
+test "the screw idles for the five seconds after a burst, even on a spent batch" {
+  start = mill_on_last_batch(40, 1_500_000)
+  var mill = copy start
+  mill.rest(5)
+  (worked, spent_pulp, idling) = mill.effort_since(start)
+  expect mill.press.bursts == 1 and mill.press.pulp?.free == 20
+  expect worked == 0 and spent_pulp == 0 and idling > 0
+
+  mill.tick()
+  expect mill.wheel.waste.spent_pulp > 0 and mill.wheel.waste.idling == idling
+}
+
+test "an empty press idles" {
+  var mill = Mill.new(1)
+  mill.act(:throw_belt)
+  mill.ride(5)
+  expect mill.wheel.worked == 0 and mill.wheel.waste.spent_pulp == 0 and mill.wheel.waste.idling > 0
 }

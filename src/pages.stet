@@ -108,6 +108,7 @@ fn draw_effort(edit frame: Frame, effort: EffortAccount) {
     Share { label: "Off the beat", amount: effort.wasted.off_beat, color: red },
     Share { label: "Spinning out", amount: effort.wasted.spun_out, color: red },
     Share { label: "Idle machine", amount: effort.wasted.idling, color: red },
+    Share { label: "Spent pulp", amount: effort.wasted.spent_pulp, color: red },
     Share { label: "Friction", amount: effort.wasted.friction, color: red },
   ]
   draw_account(edit frame, 40, "You pedaled", shares, amount => kilojoules(amount))

@@ -8,9 +8,15 @@ const sample = Report {
   bursts: 1,
   juice: JuiceAccount { served: 3750, stored: 120, spilled: 430, in_pulp: 1700, in_apples: 3000 },
   effort: EffortAccount {
-    worked: 6_500_000,
+    worked: 5_800_000,
     in_wheel: 1_000_000,
-    wasted: Waste { off_beat: 400_000, spun_out: 300_000, friction: 1_600_000, idling: 200_000 },
+    wasted: Waste {
+      off_beat: 400_000,
+      spun_out: 300_000,
+      friction: 1_600_000,
+      idling: 200_000,
+      spent_pulp: 700_000,
+    },
   },
 }
 
@@ -26,7 +32,7 @@ test "the report puts each number beside its own label" {
   for line in [
     "red ribbon Cups served 15",
     "Juice left in the pulp 1,700 ml",
-    "Effort wasted 2.5 kJ (25%)",
+    "Effort wasted 3.2 kJ (32%)",
     "Orders filled 7 of 20 Cloths burst 1",
     "The apples held 9,000 ml",
     "Served 3,750 ml",
@@ -35,21 +41,31 @@ test "the report puts each number beside its own label" {
     "In the pulp 1,700 ml",
     "Not crushed 3,000 ml",
     "You pedaled 10.0 kJ",
-    "Put to work 6.5 kJ",
+    "Put to work 5.8 kJ",
     "In the wheel 1.0 kJ",
     "Off the beat 0.4 kJ",
     "Spinning out 0.3 kJ",
     "Idle machine 0.2 kJ",
+    "Spent pulp 0.7 kJ",
     "Friction 1.6 kJ",
   ] {
     expect shown.contains(line)
   }
 }
 
+test "spent pulp is listed just below the idle machine, and the whole account is inside its panel" {
+  var frame = paint.blank_screen()
+  draw_effort(edit frame, sample.effort)
+  lines = frame.text().lines()
+  idle = lines.find_where(line => line.contains("│ Idle machine")) else panic("it isn't listed")
+  expect lines[idle + 1].contains("│ Spent pulp") and lines[idle + 2].contains("│ Friction")
+  expect lines[idle + 3].contains("╰─")
+}
+
 test "the results list each round, and three blue ribbons are best in show" {
   mixed =
     words_of((edit frame) => draw_results(edit frame, [sample, Report { ..sample, cups: 21 }]))
-  expect mixed.contains("Morning stroll 15 1,700 ml 2.5 kJ (25%) ★ red ribbon")
+  expect mixed.contains("Morning stroll 15 1,700 ml 3.2 kJ (32%) ★ red ribbon")
   expect mixed.contains("36 cups") and not mixed.contains("Best in show")
 
   best = Stage.all.map(stage => Report { ..sample, stage, cups: 31 })

@@ -84,6 +84,8 @@ pub fn Press.is_in_the_red(self) -> Bool { @pressure > safe_pressure }
 // In the red, or close to it.
 pub fn Press.is_tight(self) -> Bool { @pressure > safe_pressure * 4 / 5 }
 
+pub fn Press.has_spent_pulp(self) -> Bool { @pulp is some(batch) and batch.is_spent() }
+
 fn Press.can_squeeze(self) -> Bool { @pulp is not none and @mending == 0 }
 
 // Replaces the pulp, and returns the juice that was left in the old batch.
@@ -98,7 +100,7 @@ pub fn Press.demand(self, rpm: Size) -> Energy {
   if @can_squeeze() { rpm * rise_per_rpm * (@pressure + screw_drag) / leverage } else { 2 * rpm }
 }
 
-// Returns how much of the energy did any good.
+// Returns how much of the energy went into the batch.
 pub fn Press.squeeze(edit self, energy: Energy) -> Energy {
   claim result <= energy
   claim old @pressure <= @pressure <= old @pressure + 2 * result

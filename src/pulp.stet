@@ -31,6 +31,9 @@ pub fn Pulp.of_crate(fineness: Fineness) -> Pulp {
 
 pub fn Pulp.juice(self) -> Juice { @free + @bound }
 
+// Squeezing it any more is wasted effort.
+pub fn Pulp.is_spent(self) -> Bool { @free < 50 }
+
 fn resistance(fineness: Fineness) -> Int { 30_000 + 450 * fineness + 8 * fineness * fineness }
 
 // In microliters a tick.

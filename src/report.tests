@@ -69,6 +69,9 @@ test "each bad habit shows in its own line of the report" {
   dawdling = Report.new(Player { ..good, dregs: 50 }.play(:noon))
   expect dawdling.effort.wasted.idling > 2 * usual.effort.wasted.idling
 
+  dry = Report.new(Player { ..good, dregs: 0 }.play(:noon))
+  expect usual.effort.wasted.spent_pulp == 0 and dry.effort.wasted.spent_pulp > 0
+
   rash = Report.new(Player { ..good, watches_pressure: false }.play(:noon))
   expect rash.bursts > 0 and rash.juice.spilled > 1000
 }

@@ -16,9 +16,10 @@ pub data Waste {
   spun_out: Energy = 0,
   friction: Energy = 0,
   idling: Energy = 0,
+  spent_pulp: Energy = 0,
 }
 
-pub fn Waste.total(self) -> Energy { @off_beat + @spun_out + @friction + @idling }
+pub fn Waste.total(self) -> Energy { @off_beat + @spun_out + @friction + @idling + @spent_pulp }
 
 pub type Wheel {
   pub readonly pedaled: Energy = 0,
@@ -30,7 +31,13 @@ pub type Wheel {
 }
   // Energy is never made or lost.
   claim @pedaled
-    == @stored + @worked + @waste.off_beat + @waste.spun_out + @waste.friction + @waste.idling
+    == @stored
+      + @worked
+      + @waste.off_beat
+      + @waste.spun_out
+      + @waste.friction
+      + @waste.idling
+      + @waste.spent_pulp
 
 pub fn Wheel.new() -> Wheel {
   claim result.pedaled == 0
@@ -53,15 +60,16 @@ pub fn Wheel.push(edit self, stroke: Stroke) {
 // How much of a demand the wheel can meet.
 pub fn Wheel.supply(self, demand: Energy) -> Energy { min(demand, @stored) }
 
-// Pays for what a machine drew. Whatever it couldn't put to use is wasted.
-pub fn Wheel.spend(edit self, drawn: Energy, useful: Energy) {
-  proved require useful <= drawn <= @stored
+// Pays for what a machine drew. Whatever wasn't put to use, or into spent pulp, went on idling.
+pub fn Wheel.spend(edit self, drawn: Energy, useful: Energy, spent_pulp: Energy = 0) {
+  proved require useful + spent_pulp <= drawn <= @stored
 
   claim @stored == old @stored - drawn and @worked == old @worked + useful
 
   @stored -= drawn
   @worked += useful
-  @waste.idling += drawn - useful
+  @waste.spent_pulp += spent_pulp
+  @waste.idling += drawn - useful - spent_pulp
 }
 
 // Turns for one tick. The constant part of friction brings the wheel to a full stop.
