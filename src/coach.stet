@@ -9,6 +9,7 @@ pub table Advice | is_urgent: Bool | words: Str {
   mind_jug       | true            | "The jug is full! Stop squeezing until more customers come."
   await_cloth    | false           | "Too fast! Half of the juice it could give is on the grass."
   finished       | false           | "That's the last of the apples. Coax out the final drops."
+  pulp_spent     | false           | "The pulp is spent. Only a few drops are left."
   pressed_dry    | false           | "There's no more juice to be had from the press."
   load_or_grind  | false           | "Enter loads the press. Or keep grinding, for more juice."
   load_first     | false           | "The pulp is ready. Enter loads the press."
@@ -41,7 +42,8 @@ spec fn is_true(given: Advice, machines: Mill) -> Bool {
     :spare_cloth => not is_pressing and pressure > press.safe_pressure
     :mind_jug => is_pressing and machines.jug == 2000
     :await_cloth => machines.press.mending > 0
-    :finished => crates == 0 and 0 < free < 500
+    :finished => crates == 0 and 50 <= free < 500
+    :pulp_spent => crates == 0 and 0 < free < 50
     :pressed_dry => free == 0
     :load_or_grind => machines.press.pulp is none and is_gaining_juice
     :load_first => machines.press.pulp is none and fineness is not none
@@ -62,7 +64,7 @@ pub fn advice(machines: Mill) -> Advice {
 
   pressure = machines.press.pressure
   free = machines.press.pulp?.free else 0
-  is_spent = free < dregs
+  is_down_to_dregs = free < dregs
   fineness = machines.grinder.fineness()
   needs_grinding =
     fineness is some(reached) and reached < worthwhile_fineness(machines.grinder.crates)
@@ -73,17 +75,21 @@ pub fn advice(machines: Mill) -> Advice {
   if machines.press.is_in_the_red() { return :spare_cloth }
   if is_pressing and machines.jug == mill.jug_capacity { return :mind_jug }
   if machines.press.mending > 0 { return :await_cloth }
-  if is_spent and machines.grinder.crates == 0 {
-    return if free == 0 { :pressed_dry } else { :finished }
+  if is_down_to_dregs and machines.grinder.crates == 0 {
+    if free == 0 { return :pressed_dry }
+    return if machines.press.has_spent_pulp() { :pulp_spent } else { :finished }
   }
 
   if machines.press.pulp is none and is_ready {
     return if is_pressing or fineness == pulp.finest { :load_first } else { :load_or_grind }
   }
 
-  if is_spent and is_ready { return :load_next }
-  if is_spent and is_pressing { return :start_grinder }
-  if not is_spent and not is_pressing and pressure < press.safe_pressure / 2 { return :start_press }
+  if is_down_to_dregs and is_ready { return :load_next }
+  if is_down_to_dregs and is_pressing { return :start_grinder }
+  if not is_down_to_dregs and not is_pressing and pressure < press.safe_pressure / 2 {
+    return :start_press
+  }
+
   if not is_pressing and needs_grinding { return :grind_finer }
   if not is_pressing and fineness == pulp.finest { return :stop_grinding }
   if machines.press.is_tight() {

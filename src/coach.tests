@@ -1,5 +1,5 @@
 import ./bike
-import ./mill { Action }
+import ./mill { Action, mill_on_last_batch }
 import ./player { Player }
 import ./report { Report }
 import ./round { Round, Stage }
@@ -108,4 +108,28 @@ test "a cloth that's about to burst isn't said to keep dripping" {
 
   ride_until(edit machines, now => now.press.bursts == 1)
   expect not given.words.contains("keep dripping") and given.is_urgent
+}
+
+fn advice_at_100_kpa(free: pulp.BatchJuice) -> Text {
+  var machines = mill_on_last_batch(free, 100_000)
+  if each(false, true) { machines.act(:throw_belt) }
+  advice(machines).words
+}
+
+test advice_at_100_kpa {
+  50 => "That's the last of the apples. Coax out the final drops."
+  49 => "The pulp is spent. Only a few drops are left."
+  1  => "The pulp is spent. Only a few drops are left."
+  0  => "There's no more juice to be had from the press."
+}
+
+test "warnings come before the news that the pulp is spent" {
+  expect advice(mill_on_last_batch(20, 250_000)) is :relieve_press
+
+  var machines = mill_on_last_batch(40, 1_500_000)
+  machines.act(:throw_belt)
+  expect advice(machines) is :spare_cloth
+
+  machines.tick()
+  expect machines.press.pulp?.free == 20 and advice(machines) is :await_cloth
 }
