@@ -55,6 +55,13 @@ test "mashing wins no blue ribbon, with any of a spread of grinds and dregs" {
   expect Report.new(masher.play(each(Stage.all))).ribbon() != :blue
 }
 
+// These did best in a search of grinds, dregs, gears and pressures, each in its own round.
+test "the best mashers win no blue ribbon, even with the cups that are poured at closing" {
+  (fineness, dregs, eases_at) = each((35, 450, 105), (0, 500, 80), (65, 200, 100))
+  masher = Player { fineness, dregs, eases_at, stroke_at: each(1, 300, 600), changes_gear: false }
+  expect Report.new(masher.play(each(Stage.all))).ribbon() != :blue
+}
+
 test "each bad habit shows in its own line of the report" {
   good = Player { fineness: 50, dregs: 600 }
   usual = Report.new(good.play(:noon))
