@@ -25,7 +25,7 @@ The proofs run from a key or a tick, through the game and its round, to the repo
 - The effort that you've pedaled always equals what's in the wheel, put to work and wasted.
 - Only a pedal's key adds energy to the wheel: one stroke, with its own foot. The same foot twice adds none. No other key, tick, pause or change of screen adds any, and a round starts with none.
 - The wheel pays for all grinding, to the millijoule, and at least half a millijoule for each pascal that the press gains, whether or not its pulp is spent. The machine without the belt gets nothing.
-- All that the screw takes from the wheel counts as work if the batch can give 50 ml or more, as spent pulp if it can give less, and as idling if the press is empty or its cloth is being replaced.
+- While the press has the belt, all that the wheel loses apart from friction counts as work if the batch can give 50 ml or more, as spent pulp if it can give less, and as idling if the press is empty or its cloth is being replaced.
 - No pace gives more than a full stroke for each beat, and an early one gives at most 40% of that. Alternating on the beat gives all of it, at up to 80 turns of the pedals a minute, and none of it from 110, even after a flick to a higher gear. How fast the beat comes is only tested.
 
 **Juice**

@@ -31,6 +31,9 @@ pub spec fn is_served_in_turn(was: Line, now: Line) -> Bool {
     and now.arrivals == was.arrivals
     and now.cups_wanted() == was.cups_wanted() - cups
     and now.waiting.size == was.waiting.size - filled
+    and (now.waiting.is_empty()
+      or (now.waiting[0].number == was.waiting[filled].number
+        and now.waiting[0].cups_wanted <= was.waiting[filled].cups_wanted))
     and every place in 1..now.waiting.size { now.waiting[place] == was.waiting[filled + place] }
 }
 
