@@ -12,6 +12,9 @@ None.
 6. The report says what really happened: every cup it counts is a full one that a customer got, and its juice and effort add up.
 7. The press gains pressure only from energy that it took from the wheel, whether or not its pulp is spent.
 8. No round ends with a full cup in the jug while someone in line wants one.
+9. My purse always equals the takings of today's rounds that I've moved on from, less the price of what I own, and is never below zero.
+10. Tab never adds, drops or changes a customer.
+11. Whatever I buy, rules 1 to 8 still hold.
 
 ## Other rules
 - A batch is one crate, which holds 3,000 ml. Grinding frees from 40% to 90% of that. It can't be loaded until it's crushed, and loading it starts the next crate.
@@ -22,13 +25,22 @@ None.
 - A burst spills half of the juice that the batch could still give. The batch stays in the press, which is out of use for five seconds.
 - The jug holds eight cups, and overflows. Cups are poured automatically, one every 0.4 seconds, for the customer at the front. When time runs out, every full cup in the jug is poured at once for those still in line, from the front, and counts like any other. Nothing else happens after closing.
 - Customers order one to three cups, and leave when their patience runs out. Cups from an unfinished order still count.
-- A round starts at the first stroke and always runs its full time. Nothing carries over, and a round that's retried doesn't count.
+- A round starts at the first stroke and always runs its full time. Only my purse and what I own carry over. A try that's restarted or retried doesn't count and earns nothing. I keep what I bought, and the market doesn't reopen.
 - A batch is spent when it can give less than 50 ml, going by the press's "Can give" figure at the moment that the screw is driven. The press works on it as on any other, but the report puts that energy under "Spent pulp". An empty press, or one whose cloth is being replaced, counts as "Idle machine".
 - With no apples left, the coach says to coax out the final drops only until the batch is spent. From 49 ml down to 1 it says that the pulp is spent. Warnings come first.
 - Wasted effort is what goes into mistimed strokes, pedals that spin too fast to push, friction, a machine with nothing to do, and spent pulp. Pressure that's lost in a burst counts as work. Energy that's still in the wheel at closing is listed apart.
 - The report gives uncrushed apples a line of their own, so that its juice covers every apple delivered for the round.
-- Mashing may win a red ribbon in the slow rounds, but never a blue.
+- With nothing bought, mashing may win a red ribbon in the slow rounds, but never a blue. Ribbons keep their goals whatever I buy.
 - The report rounds each figure for effort to 0.1 kJ, so its lines may miss the total by a little.
 - The game stands still while the window is too small.
 - Alt with a key counts as Esc and then that key, so Alt-R restarts a round that's being played.
 - On every terminal, the beat's marker is `!` just when a stroke with the other foot would be too late, and otherwise a solid block. It also turns amber, but only with 256 colors.
+- Tab sends the front customer to the back, with their patience and remaining order unchanged. It does nothing with fewer than two in line, or while the game is paused.
+- While anyone waits, the screen says what the front customer wants and when they'll leave, with the seconds rounded up.
+- Cups poured at closing pay and earn tips like any other. The cap on the cost of cloths is on the round as a whole, so later cups pay for an early burst, and the takings that show during play stay at 0 until they have.
+- A round's takings go into the purse when I leave its report with N. Each day starts with an empty purse and a plain mill.
+- At the market, an item that I bought in this visit is marked "Bought", and its key returns it for its full price. One from the earlier visit is marked "Owned", and its key does nothing. The first market doesn't list the crate.
+- If I can't afford an item, nothing is bought, and the market says how many more coins I need. That stays up until I buy or return something, ask for another that I can't afford, or leave.
+- Sharp blades draw on the wheel at the usual rate, and so finish sooner. The rack changes how fast a batch drains, and not how much it can give.
+- With the strong cloth, strain counts from 400 kPa, and the gauge and the coach's pressure thresholds grow in proportion. It bursts at the same strain as a plain one, and its replacement is strong too.
+- Spending doesn't reduce the day's total. The best total counts each day that reached its results since the program started, today included.
