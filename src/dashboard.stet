@@ -1,4 +1,4 @@
-// The score line and the gauges that are shown during a round.
+// The score lines and the gauges that are shown during a round.
 import extra/tui { Color, Frame }
 import ./bike { Bike, Gear, Timing }
 import ./grinder { Grinder }
@@ -47,6 +47,10 @@ pub fn draw_score(edit frame: Frame, current: Round) {
   write(edit frame, 63, 0, "In line {current.line.waiting.size}")
   clock = "{seconds / 60}:{(seconds % 60).zero_pad(2)}"
   write(edit frame, 75, 0, clock, if seconds <= 15 { red } else { cream })
+
+  // The second line takes the place of the stall's bunting.
+  write(edit frame, 0, 1, " ".repeat(paint.columns))
+  write(edit frame, 1, 1, "Takings {paint.coins(current.takings().total())}")
 }
 
 fn next_goal(current: Round) -> Text {

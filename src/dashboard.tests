@@ -147,6 +147,10 @@ test "every figure on the dashboard is the round's own, all through a rash round
     expect score.ends_with(
       "Jug {machines.jug.with_commas()} ml In line {current.line.waiting.size} {seconds / 60}:{(seconds % 60).zero_pad(2)}"
     )
+
+    earned = 2 * current.line.cups_served + 3 * current.line.satisfied
+    takings = max(earned - 5 * machines.press.bursts, 0)
+    expect frame.text().lines()[1].starts_with(" Takings {takings} coin")
   }
 
   expect current.mill.press.bursts > 0

@@ -1,10 +1,11 @@
 // The screens between rounds.
 import extra/tui { Color, Frame }
 import ./paint {
-  Area, amber, bar, cream, gray, green, milliliters, red, slate, tan, write, write_centered,
+  Area, amber, bar, coins, cream, gray, green, milliliters, red, slate, tan, write, write_centered,
 }
 import ./report { EffortAccount, JuiceAccount, Report, Ribbon }
 import ./round { Stage }
+import ./takings { Takings }
 import ./wheel { Energy }
 
 // This takes the place of the gauges.
@@ -84,8 +85,14 @@ pub fn draw_report(edit frame: Frame, outcome: Report) {
     write_centered(edit frame, 4 + index, label.pad_end(24) + value.pad_start(14))
   }
 
+  write_centered(edit frame, 10, takings_sum(outcome.takings()), amber)
   draw_juice(edit frame, outcome.juice)
   draw_effort(edit frame, outcome.effort)
+}
+
+fn takings_sum(earned: Takings) -> Text {
+  parts = "{earned.cups} for cups + {earned.tips} for tips - {earned.cloths} for cloths"
+  "Takings: {parts} = {coins(earned.total())}"
 }
 
 type Share { label: Str, amount: Int, color: Color }
@@ -122,7 +129,7 @@ fn draw_account(
   format: fn(Int) -> Text,
 ) {
   total = shares.sum(share => share.amount)
-  area = Area { column, row: 11, width: 40, height: 10 }
+  area = Area { column, row: 12, width: 40, height: 10 }
   paint.panel(edit frame, area, "{title} {format(total)}", slate)
   for index, share in shares {
     row = area.row + 2 + index

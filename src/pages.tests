@@ -53,6 +53,20 @@ test "the report puts each number beside its own label" {
   }
 }
 
+test "the report gives the coins for cups, tips and cloths, and the takings" {
+  (outcome, line) = each(
+    (
+      Report { ..sample, cups: 19, satisfied: 8, bursts: 1 },
+      "Takings: 38 for cups + 24 for tips - 5 for cloths = 57 coins",
+    ),
+    (
+      Report { ..sample, cups: 1, satisfied: 0, bursts: 2 },
+      "Takings: 2 for cups + 0 for tips - 2 for cloths = 0 coins",
+    ),
+  )
+  expect words_of((edit frame) => draw_report(edit frame, outcome)).contains(line)
+}
+
 test "spent pulp is listed just below the idle machine, and the whole account is inside its panel" {
   var frame = paint.blank_screen()
   draw_effort(edit frame, sample.effort)

@@ -1,6 +1,7 @@
 // The colors and the small drawing tools that the screens share.
 import extra/tui { Color, Frame, Style }
 import ./pulp { Juice }
+import ./takings { Coins }
 
 pub const columns = 80
 pub const rows = 24
@@ -54,6 +55,8 @@ pub fn bar(amount: Int, full: Int, width: Int) -> Text {
 }
 
 pub fn milliliters(juice: Juice) -> Text { "{juice.with_commas()} ml" }
+
+pub fn coins(amount: Coins) -> Text { amount.with_noun("coin", "coins") }
 
 expect bar(0, 8, 4) == "····"
 expect bar(3, 8, 4) == "█▌··"

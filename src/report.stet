@@ -3,6 +3,7 @@ import ./grinder { Grinder }
 import ./mill { cup }
 import ./pulp { Juice, crate_juice }
 import ./round { Round, Stage }
+import ./takings { Takings }
 import ./wheel { Energy, Waste }
 
 // From worst to best.
@@ -68,6 +69,9 @@ pub fn Report.new(played: Round) -> Report {
       == crate_juice
         * (if crates > 0 and work >= grinder.crushing_work { crates - 1 } else { crates })
 
+  // It pays just the takings that the round showed.
+  claim identical(result.takings(), played.takings())
+
   // It never boasts of an order that's still waiting, or of more orders than cups.
   claim result.satisfied <= min(result.customers - played.line.waiting.size, result.cups)
 
@@ -95,3 +99,5 @@ pub fn Report.new(played: Round) -> Report {
 }
 
 pub fn Report.ribbon(self) -> Ribbon? { ribbon_won(@stage, @cups) }
+
+pub fn Report.takings(self) -> Takings { Takings.new(@cups, @satisfied, @bursts) }

@@ -28,6 +28,7 @@ test "a cup that fills just before closing is served, and wins the blue ribbon" 
   report = Report.new(played)
   expect (report.cups, report.juice.served, report.juice.stored) == (20, 5000, 7)
   expect report.satisfied == before.satisfied + 1 and report.ribbon() == :blue
+  expect report.takings().total() == before.takings().total() + 5
 }
 
 test "a cup that's a milliliter short at closing stays in the jug" {

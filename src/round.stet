@@ -5,6 +5,7 @@ import ./mill {
   Action, Mill, cup, is_only_poured, is_paid_for, is_pedaled_by, is_pressed_once, is_unpedaled,
   is_unpressed, is_unworked,
 }
+import ./takings { Takings }
 import ./ticks
 
 pub const length = 120 * ticks.per_second
@@ -50,6 +51,10 @@ pub fn Round.new(stage: Stage, seed: u64) -> Round {
 pub fn Round.is_over(self) -> Bool { @elapsed >= length }
 
 pub fn Round.seconds_left(self) -> Int { ticks.to_seconds(length - @elapsed) }
+
+pub fn Round.takings(self) -> Takings {
+  Takings.new(@line.cups_served, @line.satisfied, @mill.press.bursts)
+}
 
 pub fn Round.act(edit self, action: Action) {
   claim if old @elapsed < length {

@@ -248,9 +248,13 @@ test "each screen ends with its keys, and shows the stall until the round is ove
   lines = tester.screen().lines()
   expect lines[23].trim() == key_help(screen)
 
-  stall = scene.draw(tester.state.round).text().lines()
-  expect (lines[1..=stall.size].map(line => line.trim_end()) == stall.map(line => line.trim_end()))
-    == (screen is not :report | :results)
+  var stall = paint.blank_screen()
+  stall.put_frame(0, 1, scene.draw(tester.state.round))
+  for row in 1..=14 {
+    is_score = row == 1 and screen is :playing | :paused
+    expect (lines[row].trim_end() == stall.text().lines()[row].trim_end())
+      == (screen is not :report | :results and not is_score)
+  }
 }
 
 test "the game is centered in a larger window" {
