@@ -13,6 +13,7 @@ It needs a terminal of at least 80 by 24, and looks best with 256 colors. It sav
 | ↓ and ↑, or D and K | Change gear |
 | Space | Throw the belt between the grinder and the press |
 | Enter | Load the press with the ground batch, and throw out the old one |
+| Tab | Send the front customer to the back of the line, with their patience and order unchanged |
 | P or Esc | Pause. R then restarts the round |
 | Q | Quit |
 

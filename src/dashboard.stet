@@ -2,6 +2,7 @@
 import extra/tui { Color, Frame }
 import ./bike { Bike, Gear, Timing }
 import ./grinder { Grinder }
+import ./line { Customer }
 import ./mill { Mill }
 import ./paint { Area, amber, bar, cream, gray, green, milliliters, red, slate, tan, write }
 import ./press { Press }
@@ -51,6 +52,15 @@ pub fn draw_score(edit frame: Frame, current: Round) {
   // The second line takes the place of the stall's bunting.
   write(edit frame, 0, 1, " ".repeat(paint.columns))
   write(edit frame, 1, 1, "Takings {paint.coins(current.takings().total())}")
+  if current.line.waiting.first() is some(front) {
+    words = describe(front)
+    write(edit frame, paint.columns - 1 - words.size, 1, words)
+  }
+}
+
+fn describe(customer: Customer) -> Text {
+  cups = customer.cups_wanted.with_noun("cup", "cups")
+  "Wants {cups}, leaves in {ticks.to_seconds(customer.patience)} s"
 }
 
 fn next_goal(current: Round) -> Text {

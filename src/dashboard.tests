@@ -151,6 +151,7 @@ test "every figure on the dashboard is the round's own, all through a rash round
     earned = 2 * current.line.cups_served + 3 * current.line.satisfied
     takings = max(earned - 5 * machines.press.bursts, 0)
     expect frame.text().lines()[1].starts_with(" Takings {takings} coin")
+    expect frame.text().lines()[1].contains("Wants") == not current.line.waiting.is_empty()
   }
 
   expect current.mill.press.bursts > 0

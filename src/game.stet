@@ -1,5 +1,6 @@
 // A day at the fair: its rounds, and the screens between them.
 import random
+import ./line { is_front_sent_back }
 import ./mill {
   Action, is_paid_for, is_pedaled_by, is_pressed_once, is_unpedaled, is_unpressed, is_unworked,
 }
@@ -16,7 +17,9 @@ pub type Game {
   rng: random.Rng,
 }
   // Moving between screens leaves the round alone, or starts one from nothing.
-  claim every method except [act, tick] { identical(@round, old @round) or @round.is_fresh() }
+  claim every method except [act, send_front_back, tick] {
+    identical(@round, old @round) or @round.is_fresh()
+  }
   claim every method except [proceed] { @reports == old @reports }
 
 pub fn Game.new(seed: Int) -> Game {
@@ -36,6 +39,18 @@ pub fn Game.act(edit self, action: Action) {
   }
 
   if @screen is :playing { @round.act(action) }
+}
+
+pub fn Game.send_front_back(edit self) {
+  claim identical(self, Game { ..old self, round: @round })
+  claim @round.mill == old @round.mill and @round.elapsed == old @round.elapsed
+  claim if @screen is :playing and not @round.is_over() {
+    is_front_sent_back(old @round.line, @round.line)
+  } else {
+    identical(@round, old @round)
+  }
+
+  if @screen is :playing { @round.send_front_back() }
 }
 
 pub fn Game.tick(edit self) {

@@ -1,3 +1,7 @@
+pub fn game_playing(current: Round) -> Game {
+  Game { ..Game.new(1), screen: :playing, round: current }
+}
+
 fn briefed_game() -> Game {
   var game = Game.new(1)
   game.proceed()

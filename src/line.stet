@@ -70,6 +70,27 @@ pub fn Line.tick(edit self) {
   @waiting.retain(customer => customer.patience > 0)
 }
 
+// The same customers are waiting, with the first of them now last, and nothing else has changed.
+pub spec fn is_front_sent_back(was: Line, now: Line) -> Bool {
+  identical(now, Line { ..was, waiting: now.waiting })
+    and if was.waiting.size < 2 {
+      now.waiting == was.waiting
+    } else {
+      now.waiting == was.waiting[1..] + [was.waiting[0]]
+    }
+}
+
+pub fn Line.send_front_back(edit self) {
+  claim is_front_sent_back(old self, self)
+
+  // Nobody is added, dropped or changed.
+  claim is_permutation(@waiting, old @waiting)
+
+  if @waiting.size < 2 { return }
+  front = @waiting.remove(0)
+  @waiting.push(front)
+}
+
 // Hands one cup to the customer at the front.
 pub fn Line.serve(edit self) {
   proved require not @waiting.is_empty()

@@ -4,12 +4,15 @@ fn line_of(patiences: [Int], seed: Int = 1) -> Line {
   line
 }
 
-// Its customers have these orders, from the front, and time to spare.
-pub fn line_wanting(orders: [Order]) -> Line {
-  var line = Line { orders: copy orders, rng: random.new(1) }
-  for _ in orders { line.add_customer(1000) }
+// Its customers have these orders and this much patience, from the front.
+pub fn line_with(customers: [(Order, Int)]) -> Line {
+  var line = Line { orders: customers.map(customer => customer.0), rng: random.new(1) }
+  for (_, patience) in customers { line.add_customer(patience) }
   line
 }
+
+// Its customers have these orders, from the front, and time to spare.
+pub fn line_wanting(orders: [Order]) -> Line { line_with(orders.map(order => (order, 1000))) }
 
 test "every three customers want six cups" (seed: Int) {
   for group in line_of([9; 6], seed).waiting.chunks(3) {
@@ -38,4 +41,21 @@ test "customers leave when their patience runs out" {
 test "the seed decides the order of the orders" {
   firsts = List.filled_by(20, seed => line_of([9], seed).waiting[0].cups_wanted)
   expect Set.of(firsts).size == 3
+}
+
+test "a customer who's sent back keeps their patience and what's left of their order" {
+  var line = line_with([(3, 51), (1, 150)])
+  line.serve()
+  line.send_front_back()
+  expect line.waiting == [
+    Customer { number: 1, cups_wanted: 1, patience: 150 },
+    Customer { number: 0, cups_wanted: 2, patience: 51 },
+  ]
+}
+
+test "with fewer than two in line, nobody is sent back" {
+  start = line_of([9, 9][..each(0, 1)])
+  var line = copy start
+  line.send_front_back()
+  expect line.waiting == start.waiting
 }

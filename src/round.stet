@@ -1,6 +1,6 @@
 // One round of the fair: the mill and its customers, against the clock.
 import random
-import ./line { Line, is_served_in_turn }
+import ./line { Line, is_front_sent_back, is_served_in_turn }
 import ./mill {
   Action, Mill, cup, is_only_poured, is_paid_for, is_pedaled_by, is_pressed_once, is_unpedaled,
   is_unpressed, is_unworked,
@@ -31,7 +31,8 @@ pub type Round {
   // No round ends with a full cup in the jug while someone in line wants one.
   claim if @elapsed >= length { @mill.jug < cup or @line.waiting.is_empty() }
   claim @mill.crates_delivered == @stage.crates
-  claim every method except [tick] { identical(@line, old @line) and @elapsed == old @elapsed }
+  claim every method except [tick] { @elapsed == old @elapsed }
+  claim every method except [tick, send_front_back] { identical(@line, old @line) }
   claim every method except [act] { is_unpedaled(old @mill, @mill) }
   claim every method except [tick] {
     is_unworked(old @mill, @mill) and is_unpressed(old @mill, @mill)
@@ -64,6 +65,17 @@ pub fn Round.act(edit self, action: Action) {
   }
 
   if not @is_over() { @mill.act(action) }
+}
+
+pub fn Round.send_front_back(edit self) {
+  claim @mill == old @mill
+  claim if @elapsed < length {
+    is_front_sent_back(old @line, @line)
+  } else {
+    identical(@line, old @line)
+  }
+
+  if not @is_over() { @line.send_front_back() }
 }
 
 pub fn Round.tick(edit self) {

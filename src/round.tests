@@ -1,8 +1,13 @@
-import ./line { Order, line_wanting }
+import ./line { Line, Order, line_wanting }
 import ./mill { mill_with_juice }
 import ./player { Player }
 
 fn cups(stage: Stage, player: Player) -> Int { player.play(stage).line.cups_served }
+
+// A morning round. Its next pouring is 9 ticks away, and its next customer nearly six seconds.
+pub fn round_with(line: Line, jug: Size) -> Round {
+  Round { stage: :morning, mill: mill_with_juice(3, jug), line, elapsed: 1 }
+}
 
 test "a round lasts two minutes, and then nothing changes" {
   var round = Player { fineness: 50 }.play(:noon, ticks: length - 1)
@@ -12,9 +17,12 @@ test "a round lasts two minutes, and then nothing changes" {
   expect round.is_over() and ticks.length * round.elapsed == 2m
 
   at_closing = round.mill
+  waiting = round.line.waiting
   round.act(:throw_belt)
+  round.send_front_back()
   round.tick()
   expect round.mill == at_closing and round.seconds_left() == 0
+  expect waiting.size >= 2 and round.line.waiting == waiting
 }
 
 data Closing { cups: Int, orders_filled: Int, jug: Int, still_wanted: List<Order> }
@@ -42,6 +50,14 @@ test closing {
   800, [2]           => Closing { cups: 2, orders_filled: 1, jug: 300, still_wanted: [] }
   250, [3, 1]        => Closing { cups: 1, orders_filled: 0, jug: 0, still_wanted: [2, 1] }
   2000, [3, 3, 2, 1] => Closing { cups: 8, orders_filled: 3, jug: 0, still_wanted: [1] }
+}
+
+test "the last cups go to whoever is at the front after a customer is sent back" {
+  var round = Round { ..round_with(line_wanting([3, 1, 2]), 750), elapsed: length - 1 }
+  round.send_front_back()
+  round.tick()
+  expect round.line.waiting.map(customer => customer.cups_wanted) == [3]
+  expect round.takings().total() == 12
 }
 
 test "until closing, cups are poured one every 0.4 seconds" {

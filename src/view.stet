@@ -25,7 +25,7 @@ table action_for(key: tui.Key) -> Action? {
 table key_help(screen: Screen) -> Str {
   :title    => "Enter begin   Q quit"
   :briefing => "←→ pedal to start   Q quit"
-  :playing  => "←→ pedal   ↑↓ gear   Space belt   Enter load press   P pause   Q quit"
+  :playing  => "←→ pedal   ↑↓ gear   Space belt   Enter load   Tab to back   P pause   Q quit"
   :paused   => "P resume   R restart round   Q quit"
   :report   => "N next   R retry round   Q quit"
   :results  => "Enter play again   Q quit"
@@ -78,9 +78,18 @@ fn handle_key(edit state: Game, key: tui.Key) -> Bool {
     or is_unpedaled(was, state.round.mill)
     or (foot_on(key) is some(foot) and is_pedaled_by(was, state.round.mill, :pedal(foot)))
 
+  // No key adds, drops or changes a customer in a round that goes on, and only Tab moves one.
+  spec waiting = (old state).round.line.waiting
+  claim if key is :tab {
+    is_permutation(state.round.line.waiting, waiting)
+  } else {
+    state.round.is_fresh() or state.round.line.waiting == waiting
+  }
+
   match (state.screen, key) {
     (:title | :results, :enter) => state.proceed()
     (:playing, :char('p') | :escape) => state.pause()
+    (:playing, :tab) => state.send_front_back()
     (:paused, :char('p') | :escape) => state.proceed()
     // No key that works the mill may leave the report, since a round ends in mid-stroke.
     (:report, :char('n')) => state.proceed()

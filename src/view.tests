@@ -1,7 +1,9 @@
 // A Session runs the view with no terminal.
+import ./game { game_playing }
+import ./line { Customer, line_with }
 import ./mill { Mill }
 import ./player { Player }
-import ./round { Stage }
+import ./round { Stage, round_with }
 
 const up = "\x1b[A"
 const down = "\x1b[B"
@@ -89,6 +91,44 @@ test "a pause stops the clock" {
   expect tester.state.round.elapsed == ticks.per_second
 }
 
+// They want 3, 1 and 2 cups, and have 2.04, 6 and 10 seconds left. The jug holds one cup.
+fn with_three_customers() -> Tester {
+  waiting = line_with([(3, 51), (1, 150), (2, 250)])
+  Tester { ..Tester.new(), state: game_playing(round_with(waiting, jug: 250)) }
+}
+
+fn Tester.orders(self) -> List<Int> {
+  @state.round.line.waiting.map(customer => customer.cups_wanted)
+}
+
+test "Tab sends the front customer to the back, so the next cup fills an order" {
+  var tester = with_three_customers()
+  expect tester.screen().contains("Wants 3 cups, leaves in 3 s")
+
+  tester.press("\t")
+  expect tester.orders() == [1, 2, 3] and tester.screen().contains("Wants 1 cup, leaves in 6 s")
+  expect tester.screen().contains("Takings 0 coins")
+
+  tester.wait(400ms)
+  expect tester.orders() == [2, 3] and tester.screen().contains("Takings 5 coins")
+}
+
+test "a customer leaves at the same moment, whether or not they were sent back" {
+  var tester = with_three_customers()
+  tester.press(each("", "\t", "\t\t", "\t\t\t"))
+  tester.wait(2s)
+  expect tester.state.round.line.waiting.any(customer => customer.number == 0)
+
+  tester.wait(40ms)
+  expect not tester.state.round.line.waiting.any(customer => customer.number == 0)
+}
+
+test "Tab does nothing while the game is paused" {
+  var tester = with_three_customers()
+  tester.press("p\t")
+  expect tester.orders() == [3, 1, 2] and tester.screen().contains("Wants 3 cups, leaves in 3 s")
+}
+
 test "a window that's too small holds the game, and can still be quit" {
   var tester = after_keys("\rf")
   tester.session.resize(each((79, 24), (80, 23)))
@@ -171,14 +211,16 @@ fn do_as_documented(edit state: Game, key: Str) {
     (:playing, "down" | "d") => state.act(:shift_down)
     (:playing, " ") => state.act(:throw_belt)
     (:playing, "enter") => state.act(:load_press)
+    (:playing, "tab") => state.send_front_back()
     (:playing, "p" | "escape") => state.pause()
     else => {}
   }
 }
 
 // A Game has no `==`, because of its random numbers.
-fn summary(state: Game) -> (Screen, Stage, Int, Mill, List<Report>) {
-  (state.screen, state.round.stage, state.round.elapsed, state.round.mill, state.reports)
+fn summary(state: Game) -> (Screen, Stage, Int, Mill, List<Customer>, List<Report>) {
+  current = state.round
+  (state.screen, current.stage, current.elapsed, current.mill, current.line.waiting, state.reports)
 }
 
 test "on every screen, each key does what's documented, and the rest do nothing" {
