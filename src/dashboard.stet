@@ -152,7 +152,7 @@ fn draw_grinder(edit frame: Frame, machine: Grinder) {
     write(edit frame, left, top + 2, "Ready: {grind_name(fineness)} {fineness}%", green)
     write(edit frame, left, top + 3, "Can give {milliliters(pulp.available_juice(fineness))}")
   } else {
-    write(edit frame, left, top + 1, bar(machine.work, grinder.crushing_work, width), gray)
+    write(edit frame, left, top + 1, bar(machine.work, machine.blades.crushing_work, width), gray)
     write(edit frame, left, top + 2, "Crushing apples")
   }
 

@@ -2,6 +2,7 @@ import ./bike { Foot, bike_at }
 import ./player { Player }
 import ./pulp { Pulp }
 import ./round { Stage }
+import ./upgrades { Upgrades }
 
 // What a player can see of the pressure gauge. Its length is in eighths of a cell.
 data SeenGauge { length: Int, color: Color }
@@ -97,7 +98,8 @@ fn expect_grinder(shown: Str, machine: Grinder) {
 
   expect shown.contains("Spare crates {machine.crates - 1} ")
   fineness = machine.fineness() else {
-    expect shown.contains("{bar(machine.work, 500_000, 19)} Crushing apples")
+    crushed_at = if machine.blades is :sharp { 250_000 } else { 500_000 }
+    expect shown.contains("{bar(machine.work, crushed_at, 19)} Crushing apples")
     return
   }
 
@@ -125,7 +127,8 @@ fn expect_press(shown: Str, machine: Press) {
 
 test "every figure on the dashboard is the round's own, all through a rash round" {
   rash = Player { fineness: 60, watches_pressure: false }
-  var current = Round.new(each(Stage.morning, :evening), 1)
+  owned = each(Upgrades {}, Upgrades { has_blades: true })
+  var current = Round.new(each(Stage.morning, :evening), 1, owned)
   while not current.is_over() {
     for action in rash.actions(current.mill) { current.act(action) }
     current.tick()

@@ -2,21 +2,31 @@
 import ./pulp { Fineness, Pulp }
 import ./wheel { Energy }
 
-pub const crushing_work = 500_000
-const work_per_fineness = 12_000
-pub const max_work = crushing_work + pulp.finest * work_per_fineness
+pub table Blades | crushing_work: Energy | work_per_fineness: Energy {
+  plain          | 500_000               | 12_000
+  sharp          | 250_000               | 6_000
+}
 
-type Work = Int where 0 <= it <= max_work
+fn Blades.max_work(self) -> Energy { @crushing_work + pulp.finest * @work_per_fineness }
 
 // `crates` includes the one that's being ground, and `work` is what has been done on that one.
-pub type Grinder { pub readonly crates: Size, pub readonly work: Work = 0 }
+pub type Grinder {
+  pub readonly crates: Size,
+  pub readonly blades: Blades,
+  pub readonly work: Energy = 0,
+} where work <= blades.max_work()
 
-pub fn Grinder.new(crates: Size) -> Grinder { Grinder { crates } }
+pub fn Grinder.new(crates: Size, blades: Blades = :plain) -> Grinder { Grinder { crates, blades } }
 
 // This is none until there's a crushed batch.
 pub fn Grinder.fineness(self) -> Fineness? {
-  if @crates == 0 or @work < crushing_work { return none }
-  (@work - crushing_work) / work_per_fineness
+  // Sharp blades get as far as plain ones would with twice the work.
+  spec plain_work = if @blades is :sharp { 2 * @work } else { @work }
+  claim (result is none) == (@crates == 0 or plain_work < 500_000)
+  claim if result is some(reached) { reached == (plain_work - 500_000) / 12_000 }
+
+  if @crates == 0 or @work < @blades.crushing_work { return none }
+  (@work - @blades.crushing_work) / @blades.work_per_fineness
 }
 
 // What the grinder draws in a tick. An empty one runs light.
@@ -29,7 +39,7 @@ pub fn Grinder.grind(edit self, energy: Energy) -> Energy {
   claim result <= energy and @work == old @work + result
 
   if @crates == 0 { return 0 }
-  useful = min(energy, max_work - @work)
+  useful = min(energy, @blades.max_work() - @work)
   @work += useful
   useful
 }

@@ -3,6 +3,7 @@ import ./bike { Bike, Foot }
 import ./grinder { Grinder }
 import ./press { Press }
 import ./pulp { Juice, Pulp, crate_juice }
+import ./upgrades { Upgrades }
 import ./wheel { Wheel }
 
 pub const cup = 250
@@ -32,12 +33,16 @@ pub type Mill {
   claim @jug <= jug_capacity
   // The wheel has paid for every batch that was crushed, the one in the grinder and the pressure.
   // Only the pressure can have come from energy that went into spent pulp.
-  claim 2 * ((@crates_delivered - @grinder.crates) * grinder.crushing_work + @grinder.work)
+  claim 2 * ((@crates_delivered - @grinder.crates) * @grinder.blades.crushing_work + @grinder.work)
       + max(@press.pressure - 2 * @wheel.waste.spent_pulp, 0)
     <= 2 * @wheel.worked
   claim every pub method except [act] { is_unpedaled(old self, self) }
   claim every pub method except [tick] { is_unworked(old self, self) }
   claim every pub method except [tick] { is_unpressed(old self, self) }
+
+pub spec fn Mill.is_fitted_with(self, owned: Upgrades) -> Bool {
+  (@grinder.blades is :sharp) == owned.has_blades
+}
 
 // These compare a mill before and after a change. The round and the game claim them too.
 
@@ -127,13 +132,14 @@ pub spec fn is_only_poured(was: Mill, now: Mill) -> Bool {
   now == Mill { ..was, jug: now.jug, served: now.served }
 }
 
-pub fn Mill.new(crates: Size) -> Mill {
+pub fn Mill.new(crates: Size, owned: Upgrades = Upgrades {}) -> Mill {
   claim result.crates_delivered == crates and result.wheel.pedaled == 0
+  claim result.is_fitted_with(owned)
 
   Mill {
     bike: Bike.new(),
     wheel: Wheel.new(),
-    grinder: Grinder.new(crates),
+    grinder: Grinder.new(crates, if owned.has_blades { :sharp } else { :plain }),
     press: Press.new(),
     crates_delivered: crates,
   }
@@ -152,7 +158,8 @@ pub fn Mill.act(edit self, action: Action) {
 
   // The press gets a batch as fine as it was ground, and nothing else disturbs either machine.
   claim if action is :load_press and (old @grinder).fineness() is some(fineness) {
-    @press.pulp == Pulp.of_crate(fineness) and @grinder == Grinder.new(old @grinder.crates - 1)
+    @press.pulp == Pulp.of_crate(fineness)
+      and @grinder == Grinder.new(old @grinder.crates - 1, old @grinder.blades)
   } else {
     @press == old @press and @grinder == old @grinder
   }

@@ -1,11 +1,12 @@
+import ./grinder { Blades }
 import ./ticks
 import ./wheel { Stroke }
 
 // Its jug holds this much, which came from its first crate. Nothing is moving.
 pub fn mill_with_juice(crates: Size, jug: Juice) -> Mill {
   var wheel = Wheel.new()
-  wheel.push(Stroke { delivered: grinder.crushing_work })
-  wheel.spend(grinder.crushing_work, grinder.crushing_work)
+  wheel.push(Stroke { delivered: Blades.plain.crushing_work })
+  wheel.spend(Blades.plain.crushing_work, Blades.plain.crushing_work)
   Mill {
     ..Mill.new(crates),
     wheel,
@@ -19,7 +20,7 @@ pub fn mill_with_juice(crates: Size, jug: Juice) -> Mill {
 pub fn mill_on_last_batch(free: pulp.BatchJuice, pressure: pulp.Pressure) -> Mill {
   var press = Press.new(), wheel = Wheel.new()
   _ = press.load(Pulp { fineness: 0, free, bound: crate_juice - free })
-  work = grinder.crushing_work + press.squeeze(pressure / 2)
+  work = Blades.plain.crushing_work + press.squeeze(pressure / 2)
   wheel.push(Stroke { delivered: work + 640_000 })
   wheel.spend(work, work)
   Mill { ..Mill.new(1), wheel, belt: :press, grinder: Grinder.new(0), press }

@@ -4,6 +4,7 @@ import ./mill { Action, Machine, Mill }
 import ./press
 import ./pulp { Fineness }
 import ./round { Round, Stage }
+import ./upgrades { Upgrades }
 
 pub data Player {
   fineness: Fineness,
@@ -15,6 +16,7 @@ pub data Player {
   watches_pressure: Bool = true,
   // It throws the belt off the press at this percentage of the safe pressure.
   eases_at: Int = 95,
+  owns: Upgrades = Upgrades {},
 }
 
 fn Player.has_batch_ready(self, mill: Mill) -> Bool {
@@ -45,7 +47,7 @@ pub fn Player.actions(self, mill: Mill) -> List<Action> {
 }
 
 pub fn Player.play(self, stage: Stage, ticks: Int = round.length, seed: u64 = 1) -> Round {
-  var played = Round.new(stage, seed)
+  var played = Round.new(stage, seed, @owns)
   for _ in 0..ticks {
     for action in @actions(played.mill) { played.act(action) }
     played.tick()

@@ -64,10 +64,10 @@ pub fn Report.new(played: Round) -> Report {
   claim result.juice.stored == played.mill.jug and result.juice.spilled == played.mill.spilled
   claim result.effort.worked == played.mill.wheel.worked
   claim result.effort.wasted == played.mill.wheel.waste
-  claim played.mill.grinder is Grinder { crates, work, .. }
+  claim played.mill.grinder is Grinder { crates, work, blades }
     and result.juice.in_apples
       == crate_juice
-        * (if crates > 0 and work >= grinder.crushing_work { crates - 1 } else { crates })
+        * (if crates > 0 and work >= blades.crushing_work { crates - 1 } else { crates })
 
   // It pays just the takings that the round showed.
   claim identical(result.takings(), played.takings())

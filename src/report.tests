@@ -1,5 +1,6 @@
 import ./mill { Action }
 import ./player { Player }
+import ./upgrades { Upgrades }
 
 test "an idle round leaves all of the juice in the apples" {
   report = Report.new(Round.new(:evening, 1))
@@ -11,6 +12,13 @@ test "an idle round leaves all of the juice in the apples" {
 test "a crushed batch in the grinder counts as pulp" {
   report = Report.new(Player { fineness: 100 }.play(:morning, ticks: 400))
   expect report.juice.in_pulp == 3000 and report.juice.in_apples == 6000
+}
+
+test "a crate that sharp blades have crushed counts as pulp, though plain ones would need longer" {
+  sharp = Player { fineness: 100, owns: Upgrades { has_blades: true } }.play(:morning, ticks: 200)
+  plain = Player { fineness: 100 }.play(:morning, ticks: 200)
+  expect sharp.mill.wheel == plain.mill.wheel
+  expect Report.new(sharp).juice.in_pulp == 3000 and Report.new(plain).juice.in_pulp == 0
 }
 
 test "a ribbon is won on reaching its number of cups" {

@@ -7,6 +7,7 @@ import ./mill {
 }
 import ./takings { Takings }
 import ./ticks
+import ./upgrades { Upgrades }
 
 pub const length = 120 * ticks.per_second
 
@@ -22,6 +23,7 @@ pub table Stage | title: Str       | crates: Size | gap: Int | patience: Int {
 
 pub type Round {
   pub readonly stage: Stage,
+  pub readonly upgrades: Upgrades = Upgrades {},
   pub readonly mill: Mill,
   pub readonly line: Line,
   pub readonly elapsed: Size = 0,
@@ -31,6 +33,9 @@ pub type Round {
   // No round ends with a full cup in the jug while someone in line wants one.
   claim if @elapsed >= length { @mill.jug < cup or @line.waiting.is_empty() }
   claim @mill.crates_delivered == @stage.crates
+  // The mill has just what was bought for it, all through the round.
+  claim @mill.is_fitted_with(@upgrades)
+  claim every method { @stage == old @stage and @upgrades == old @upgrades }
   claim every method except [tick] { @elapsed == old @elapsed }
   claim every method except [tick, send_front_back] { identical(@line, old @line) }
   claim every method except [act] { is_unpedaled(old @mill, @mill) }
@@ -40,13 +45,18 @@ pub type Round {
 
 // Nothing has happened yet.
 pub spec fn Round.is_fresh(self) -> Bool {
-  @elapsed == 0 and @line.arrivals == 0 and @mill == Mill.new(@stage.crates)
+  @elapsed == 0 and @line.arrivals == 0 and @mill == Mill.new(@stage.crates, @upgrades)
 }
 
-pub fn Round.new(stage: Stage, seed: u64) -> Round {
-  claim result.stage == stage and result.is_fresh()
+pub fn Round.new(stage: Stage, seed: u64, owned: Upgrades = Upgrades {}) -> Round {
+  claim result.stage == stage and result.upgrades == owned and result.is_fresh()
 
-  Round { stage, mill: Mill.new(stage.crates), line: Line.new(random.new(seed)) }
+  Round {
+    stage,
+    upgrades: owned,
+    mill: Mill.new(stage.crates, owned),
+    line: Line.new(random.new(seed)),
+  }
 }
 
 pub fn Round.is_over(self) -> Bool { @elapsed >= length }

@@ -155,11 +155,12 @@ fn draw_leg(edit picture: Picture, hip: Point, foot: Point, ink: Ink) {
 
 fn draw_grinder(edit picture: Picture, machine: Grinder) {
   if machine.crates > 0 {
-    crushed = min(machine.work, grinder.crushing_work)
-    rows_gone = apples_art.size * crushed / grinder.crushing_work
+    crushing_work = machine.blades.crushing_work
+    crushed = min(machine.work, crushing_work)
+    rows_gone = apples_art.size * crushed / crushing_work
     picture.sprite((33, 10 + rows_gone), apples_art[rows_gone..], ink_for)
 
-    depth = 3 * crushed / grinder.crushing_work
+    depth = 3 * crushed / crushing_work
     picture.fill((35, ground - 1 - depth), 7, depth, pulp_ink(machine.fineness() else 0))
   }
 
