@@ -1,6 +1,5 @@
 // A line of advice, about whatever most needs the player's attention.
 import ./mill { Mill }
-import ./press
 import ./pulp
 
 pub table Advice | is_urgent: Bool | words: Str {
@@ -37,9 +36,14 @@ spec fn is_true(given: Advice, machines: Mill) -> Bool {
   is_gaining_juice = not is_pressing and fineness is some(reached) and reached < pulp.finest
   free = machines.press.pulp?.free else 0
   pressure = machines.press.pressure
+  (slack, tight, safe) = match machines.press.cloth {
+    :plain => (150_000, 240_000, 300_000)
+    :strong => (200_000, 320_000, 400_000)
+  }
+
   match given {
-    :relieve_press => is_pressing and pressure > 240_000
-    :spare_cloth => not is_pressing and pressure > press.safe_pressure
+    :relieve_press => is_pressing and pressure > tight
+    :spare_cloth => not is_pressing and pressure > safe
     :mind_jug => is_pressing and machines.jug == 2000
     :await_cloth => machines.press.mending > 0
     :finished => crates == 0 and 50 <= free < 500
@@ -49,18 +53,18 @@ spec fn is_true(given: Advice, machines: Mill) -> Bool {
     :load_first => machines.press.pulp is none and fineness is not none
     :load_next => machines.press.pulp is not none and free < 500 and fineness is not none
     :start_grinder => is_pressing and free < 500 and crates > 0
-    :start_press => not is_pressing and free >= 500 and pressure < 150_000
+    :start_press => not is_pressing and free >= 500 and pressure < slack
     :grind_finer => is_gaining_juice and crates <= 2 and (fineness else 100) < 50
     :stop_grinding => not is_pressing and fineness == 100
     :coast => machines.bike.gear is :high and machines.wheel.rpm() > 360
-    :let_drip => not is_pressing and free > 0 and 240_000 < pressure <= press.safe_pressure
-    :keep_rhythm => pressure <= 240_000 and machines.press.mending == 0
+    :let_drip => not is_pressing and free > 0 and tight < pressure <= safe
+    :keep_rhythm => pressure <= tight and machines.press.mending == 0
   }
 }
 
 pub fn advice(machines: Mill) -> Advice {
   claim is_true(result, machines)
-  claim if machines.press.pressure > press.safe_pressure { result.is_urgent }
+  claim if machines.press.pressure > machines.press.cloth.safe_pressure { result.is_urgent }
 
   pressure = machines.press.pressure
   free = machines.press.pulp?.free else 0
@@ -86,7 +90,9 @@ pub fn advice(machines: Mill) -> Advice {
 
   if is_down_to_dregs and is_ready { return :load_next }
   if is_down_to_dregs and is_pressing { return :start_grinder }
-  if not is_down_to_dregs and not is_pressing and pressure < press.safe_pressure / 2 {
+  if not is_down_to_dregs
+      and not is_pressing
+      and pressure < machines.press.cloth.safe_pressure / 2 {
     return :start_press
   }
 

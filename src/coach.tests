@@ -1,6 +1,7 @@
 import ./bike
 import ./mill { Action, mill_on_last_batch }
 import ./player { Player }
+import ./press
 import ./report { Report }
 import ./round { Round, Stage }
 
@@ -132,4 +133,22 @@ test "warnings come before the news that the pulp is spent" {
 
   machines.tick()
   expect machines.press.pulp?.free == 20 and advice(machines) is :await_cloth
+}
+
+fn advice_with_strong_cloth(belt: mill.Machine, pressure: pulp.Pressure) -> Advice {
+  var machines = mill_on_last_batch(1000, pressure, :strong)
+  if belt is :grinder { machines.act(:throw_belt) }
+  expect machines.press.pressure == pressure
+  advice(machines)
+}
+
+test advice_with_strong_cloth {
+  :press, 320_000   => :keep_rhythm
+  :press, 320_002   => :relieve_press
+  :grinder, 199_998 => :start_press
+  :grinder, 200_000 => :keep_rhythm
+  :grinder, 320_000 => :keep_rhythm
+  :grinder, 320_002 => :let_drip
+  :grinder, 400_000 => :let_drip
+  :grinder, 400_002 => :spare_cloth
 }

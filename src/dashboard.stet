@@ -202,16 +202,18 @@ data PressureGauge { length: Size, color: Color }
 
 // It rounds up, so that the bar is in the red zone as soon as the cloth is at risk.
 fn pressure_gauge(machine: Press) -> PressureGauge {
+  spec safe_pressure = machine.cloth.safe_pressure
+
   // It's red just when the cloth is being strained, by its color and by its length.
-  claim (result.color == red) == (machine.pressure > press.safe_pressure)
-  claim (result.length > safe_length) == (machine.pressure > press.safe_pressure)
+  claim (result.color == red) == (machine.pressure > safe_pressure)
+  claim (result.length > safe_length) == (machine.pressure > safe_pressure)
 
   // It never reads low until it's full, and never a whole step high.
-  claim result.length * press.safe_pressure >= machine.pressure * safe_length
+  claim result.length * safe_pressure >= machine.pressure * safe_length
     or result.length == safe_length + red_length
-  claim (result.length - 1) * press.safe_pressure < machine.pressure * safe_length
+  claim (result.length - 1) * safe_pressure < machine.pressure * safe_length
 
-  length = (machine.pressure * safe_length).ceil_div(press.safe_pressure)
+  length = (machine.pressure * safe_length).ceil_div(machine.cloth.safe_pressure)
   color = if machine.is_in_the_red() { red } else if machine.is_tight() { amber } else { green }
   PressureGauge { length: min(length, safe_length + red_length), color }
 }

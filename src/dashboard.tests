@@ -1,5 +1,6 @@
 import ./bike { Foot, bike_at }
 import ./player { Player }
+import ./press { Cloth }
 import ./pulp { Pulp }
 import ./round { Stage }
 import ./upgrades { Upgrades }
@@ -36,8 +37,8 @@ fn read_gauge(frame: Frame) -> SeenGauge {
   SeenGauge { length: cells[54..78].sum(cell => eighths_in(cell.0)), color }
 }
 
-fn gauge_at(pressure: Int) -> SeenGauge {
-  var machine = Press.new(), frame = paint.blank_screen()
+fn gauge_at(pressure: Int, cloth: Cloth = :plain) -> SeenGauge {
+  var machine = Press.new(cloth), frame = paint.blank_screen()
   _ = machine.load(Pulp.of_crate(50))
   _ = machine.squeeze(pressure / 2)
   for energy in 1..=3 {
@@ -59,13 +60,25 @@ test gauge_at {
   900_000 => SeenGauge { length: 192, color: red }
 }
 
+fn strong_gauge_at(pressure: Int) -> SeenGauge { gauge_at(pressure, :strong) }
+
+test strong_gauge_at {
+  200_000 => SeenGauge { length: 72, color: green }
+  320_000 => SeenGauge { length: 116, color: green }
+  320_001 => SeenGauge { length: 116, color: amber }
+  400_000 => SeenGauge { length: 144, color: amber }
+  400_001 => SeenGauge { length: 145, color: red }
+  500_000 => SeenGauge { length: 180, color: red }
+}
+
 test "the gauge turns amber above four fifths of the safe pressure" {
   expect gauge_at(240_000).color == green and gauge_at(240_001).color == amber
 }
 
 test "the cloth is strained or burst only after the drawn gauge was in the red" {
   rash = Player { fineness: each(30, 100), watches_pressure: false }
-  var machines = Mill.new(8), frame = paint.blank_screen()
+  var machines = Mill.new(8, Upgrades { has_cloth: each(false, true) })
+  var frame = paint.blank_screen()
   while machines.press.bursts < 2 {
     for action in rash.actions(machines) { machines.act(action) }
     draw_gauges(edit frame, machines)

@@ -41,7 +41,7 @@ pub type Mill {
   claim every pub method except [tick] { is_unpressed(old self, self) }
 
 pub spec fn Mill.is_fitted_with(self, owned: Upgrades) -> Bool {
-  (@grinder.blades is :sharp) == owned.has_blades
+  (@grinder.blades is :sharp) == owned.has_blades and (@press.cloth is :strong) == owned.has_cloth
 }
 
 // These compare a mill before and after a change. The round and the game claim them too.
@@ -140,7 +140,7 @@ pub fn Mill.new(crates: Size, owned: Upgrades = Upgrades {}) -> Mill {
     bike: Bike.new(),
     wheel: Wheel.new(),
     grinder: Grinder.new(crates, if owned.has_blades { :sharp } else { :plain }),
-    press: Press.new(),
+    press: Press.new(if owned.has_cloth { :strong } else { :plain }),
     crates_delivered: crates,
   }
 }
@@ -195,7 +195,7 @@ pub fn Mill.tick(edit self) {
   claim @spilled == old @spilled or @press.bursts > old @press.bursts or @jug == jug_capacity
 
   // The cloth never bursts unless the gauge was already in the red.
-  claim if old @press.pressure <= press.safe_pressure { @press.bursts == old @press.bursts }
+  claim if old @press.pressure <= @press.cloth.safe_pressure { @press.bursts == old @press.bursts }
 
   @bike.tick(@wheel.rpm())
   @collect_juice()

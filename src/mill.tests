@@ -1,4 +1,5 @@
 import ./grinder { Blades }
+import ./press { Cloth }
 import ./ticks
 import ./wheel { Stroke }
 
@@ -17,8 +18,12 @@ pub fn mill_with_juice(crates: Size, jug: Juice) -> Mill {
 }
 
 // Its last batch is in the press, at this pressure, and has the belt. The wheel is at 200 rpm.
-pub fn mill_on_last_batch(free: pulp.BatchJuice, pressure: pulp.Pressure) -> Mill {
-  var press = Press.new(), wheel = Wheel.new()
+pub fn mill_on_last_batch(
+  free: pulp.BatchJuice,
+  pressure: pulp.Pressure,
+  cloth: Cloth = :plain,
+) -> Mill {
+  var press = Press.new(cloth), wheel = Wheel.new()
   _ = press.load(Pulp { fineness: 0, free, bound: crate_juice - free })
   work = Blades.plain.crushing_work + press.squeeze(pressure / 2)
   wheel.push(Stroke { delivered: work + 640_000 })

@@ -1,7 +1,6 @@
 // A player for the tests. It goes by what the screen's gauges show.
 import ./bike
 import ./mill { Action, Machine, Mill }
-import ./press
 import ./pulp { Fineness }
 import ./round { Round, Stage }
 import ./upgrades { Upgrades }
@@ -28,7 +27,7 @@ fn Player.wanted_belt(self, mill: Mill) -> Machine {
   if @is_batch_spent(mill) and mill.grinder.crates > 0 { return :grinder }
   if not @watches_pressure { return :press }
 
-  percent = mill.press.pressure * 100 / press.safe_pressure
+  percent = mill.press.pressure * 100 / mill.press.cloth.safe_pressure
   if percent >= @eases_at { :grinder } else if percent < 50 { :press } else { mill.belt }
 }
 

@@ -4,8 +4,11 @@ import ./pulp { Juice, Pressure, Pulp }
 import ./ticks
 import ./wheel { Energy }
 
-// The cloth can stand this much pressure for ever. Any more strains it.
-pub const safe_pressure = 300_000
+// A cloth can stand `safe_pressure` for ever. Any more strains it.
+pub table Cloth | safe_pressure: Pressure {
+  plain         | 300_000
+  strong        | 400_000
+}
 
 // Each tick in the red adds the excess pressure to the strain.
 pub const bursting_strain = 1_200_000
@@ -28,6 +31,7 @@ const leverage = 200_000
 type Seepage = Int where 0 <= it < 1000
 
 pub type Press {
+  pub readonly cloth: Cloth,
   pub readonly pulp: Pulp? = none,
   pub readonly pressure: Pressure = 0,
   pub readonly strain: Size = 0,
@@ -38,6 +42,8 @@ pub type Press {
 }
   // A cloth that has taken all it can has burst.
   claim @strain < bursting_strain
+  // Neither a new batch nor a burst changes the kind of cloth.
+  claim every method { @cloth == old @cloth }
   claim every pub method except [tick] { @bursts == old @bursts and @mending == old @mending }
 
 // The batch gave its own flow at the pressure that the tick began with, to the milliliter, or else
@@ -54,7 +60,7 @@ spec fn has_drained(was: Press, now: Press) -> Bool {
 
 // The cloth was strained by any pressure in the red, and burst just if that was too much.
 spec fn is_strained_fairly(was: Press, now: Press) -> Bool {
-  excess = was.pressure - safe_pressure
+  excess = was.pressure - was.cloth.safe_pressure
   if excess <= 0 { return now.bursts == was.bursts and now.strain <= was.strain }
   if was.strain + excess >= bursting_strain { return now.bursts == was.bursts + 1 }
   now.bursts == was.bursts and now.strain == was.strain + excess
@@ -67,7 +73,7 @@ pub spec fn has_ticked(was: Press, now: Press) -> Bool {
 
 pub data Outflow { drained: Juice = 0, sprayed: Juice = 0 }
 
-pub fn Press.new() -> Press { Press {} }
+pub fn Press.new(cloth: Cloth = :plain) -> Press { Press { cloth } }
 
 pub fn Press.juice(self) -> Juice {
   if @pulp is some(batch) { batch.juice() } else { 0 }
@@ -79,10 +85,10 @@ pub fn Press.flow(self) -> Int {
   batch.flow(@pressure) * ticks.per_second / 1000
 }
 
-pub fn Press.is_in_the_red(self) -> Bool { @pressure > safe_pressure }
+pub fn Press.is_in_the_red(self) -> Bool { @pressure > @cloth.safe_pressure }
 
 // In the red, or close to it.
-pub fn Press.is_tight(self) -> Bool { @pressure > safe_pressure * 4 / 5 }
+pub fn Press.is_tight(self) -> Bool { @pressure > @cloth.safe_pressure * 4 / 5 }
 
 pub fn Press.has_spent_pulp(self) -> Bool { @pulp is some(batch) and batch.is_spent() }
 
@@ -91,7 +97,7 @@ fn Press.can_squeeze(self) -> Bool { @pulp is not none and @mending == 0 }
 // Replaces the pulp, and returns the juice that was left in the old batch.
 pub fn Press.load(edit self, batch: Pulp) -> Juice {
   left = @juice()
-  self = Press { pulp: batch, mending: @mending, bursts: @bursts }
+  self = Press { cloth: @cloth, pulp: batch, mending: @mending, bursts: @bursts }
   left
 }
 
@@ -114,8 +120,10 @@ pub fn Press.tick(edit self) -> Outflow {
   claim @juice() + result.drained + result.sprayed == (old self).juice()
   claim @pressure <= old @pressure
   claim if old @pressure == 0 { result.drained == 0 }
-  claim if old @pressure <= safe_pressure { @bursts == old @bursts and result.sprayed == 0 }
-  claim if old @pressure > safe_pressure { @strain > old @strain or @bursts == old @bursts + 1 }
+  claim if old @pressure <= @cloth.safe_pressure { @bursts == old @bursts and result.sprayed == 0 }
+  claim if old @pressure > @cloth.safe_pressure {
+    @strain > old @strain or @bursts == old @bursts + 1
+  }
 
   // What drains is this batch's flow at this pressure, to the milliliter, or all that it has left.
   claim if old @pulp is some(batch) and @bursts == old @bursts {
@@ -133,7 +141,7 @@ pub fn Press.tick(edit self) -> Outflow {
 
   if @mending > 0 { @mending -= 1 }
   if @is_in_the_red() {
-    strain = @strain + @pressure - safe_pressure
+    strain = @strain + @pressure - @cloth.safe_pressure
     if strain >= bursting_strain { return Outflow { sprayed: @burst() } }
     @strain = strain
   } else {
@@ -145,7 +153,7 @@ pub fn Press.tick(edit self) -> Outflow {
 
 // Returns the juice that sprays out, which is half of what could still have been pressed.
 fn Press.burst(edit self) -> Juice {
-  self = Press { pulp: @pulp, mending: mending_ticks, bursts: @bursts + 1 }
+  self = Press { cloth: @cloth, pulp: @pulp, mending: mending_ticks, bursts: @bursts + 1 }
   edit batch = @pulp else return 0
   sprayed = batch.free / 2
   batch.free -= sprayed

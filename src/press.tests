@@ -6,6 +6,11 @@ fn press_with(fineness: Fineness) -> Press {
   press
 }
 
+// It holds a fresh batch at 0%.
+fn press_at(pressure: Pressure, cloth: Cloth) -> Press {
+  Press { cloth, pulp: Pulp.of_crate(0), pressure }
+}
+
 // Turns the screw at a steady speed, and stops early if the cloth bursts.
 fn Press.run(edit self, rpm: Size, seconds: Int) -> Outflow {
   var total = Outflow {}
@@ -70,4 +75,28 @@ test "loading a batch lets off the pressure and throws out the old pulp" {
   drained = press.run(200, 5).drained
   expect press.load(Pulp.of_crate(20)) == 3000 - drained
   expect press.pressure == 0 and press.pulp == Pulp.of_crate(20)
+}
+
+fn strain_after_a_tick(pressure: Pressure, cloth: Cloth) -> (Bool, Int) {
+  var press = press_at(pressure, cloth)
+  was_red = press.is_in_the_red()
+  _ = press.tick()
+  (was_red, press.strain)
+}
+
+test strain_after_a_tick {
+  300_000, :plain  => (false, 0)
+  400_000, :plain  => (true, 100_000)
+  400_000, :strong => (false, 0)
+  400_001, :strong => (true, 1)
+  450_000, :strong => (true, 50_000)
+}
+
+test "a strong cloth bursts too, and its replacement is strong" {
+  var press = Press.new(:strong)
+  _ = press.load(Pulp.of_crate(100))
+  expect press.run(300, 10).sprayed > 0 and press.bursts == 1 and press.cloth is :strong
+
+  _ = press.load(Pulp.of_crate(0))
+  expect press.cloth is :strong
 }
