@@ -124,7 +124,7 @@ fn expect_press(shown: Str, machine: Press) {
   expect shown.contains("Empty") == (machine.pulp is none)
   batch = machine.pulp else return
   expect shown.contains(
-    " {machine.pressure / 1000} kPa flow {batch.flow(machine.pressure) / 40} ml/s"
+    " {machine.pressure / 1000} kPa flow {batch.flow(machine.pressure, machine.rack) / 40} ml/s"
   )
   expect shown.contains(
     "Can give {batch.free.with_commas()} ml Pulp {grind_name(batch.fineness)} {batch.fineness}%"
@@ -140,7 +140,7 @@ fn expect_press(shown: Str, machine: Press) {
 
 test "every figure on the dashboard is the round's own, all through a rash round" {
   rash = Player { fineness: 60, watches_pressure: false }
-  owned = each(Upgrades {}, Upgrades { has_blades: true })
+  owned = each(Upgrades {}, Upgrades { has_blades: true, has_rack: true })
   var current = Round.new(each(Stage.morning, :evening), 1, owned)
   while not current.is_over() {
     for action in rash.actions(current.mill) { current.act(action) }

@@ -41,7 +41,9 @@ pub type Mill {
   claim every pub method except [tick] { is_unpressed(old self, self) }
 
 pub spec fn Mill.is_fitted_with(self, owned: Upgrades) -> Bool {
-  (@grinder.blades is :sharp) == owned.has_blades and (@press.cloth is :strong) == owned.has_cloth
+  (@grinder.blades is :sharp) == owned.has_blades
+    and (@press.cloth is :strong) == owned.has_cloth
+    and (@press.rack is :slatted) == owned.has_rack
 }
 
 // These compare a mill before and after a change. The round and the game claim them too.
@@ -140,7 +142,10 @@ pub fn Mill.new(crates: Size, owned: Upgrades = Upgrades {}) -> Mill {
     bike: Bike.new(),
     wheel: Wheel.new(),
     grinder: Grinder.new(crates, if owned.has_blades { :sharp } else { :plain }),
-    press: Press.new(if owned.has_cloth { :strong } else { :plain }),
+    press: Press.new(
+      if owned.has_cloth { :strong } else { :plain },
+      if owned.has_rack { :slatted } else { :plain },
+    ),
     crates_delivered: crates,
   }
 }

@@ -1,6 +1,6 @@
 // The press. Its screw raises the pressure, and draining lowers it. A ratchet holds the screw, so
 // juice goes on running while the belt is away.
-import ./pulp { Juice, Pressure, Pulp }
+import ./pulp { Juice, Pressure, Pulp, Rack }
 import ./ticks
 import ./wheel { Energy }
 
@@ -32,6 +32,7 @@ type Seepage = Int where 0 <= it < 1000
 
 pub type Press {
   pub readonly cloth: Cloth,
+  pub readonly rack: Rack,
   pub readonly pulp: Pulp? = none,
   pub readonly pressure: Pressure = 0,
   pub readonly strain: Size = 0,
@@ -42,8 +43,8 @@ pub type Press {
 }
   // A cloth that has taken all it can has burst.
   claim @strain < bursting_strain
-  // Neither a new batch nor a burst changes the kind of cloth.
-  claim every method { @cloth == old @cloth }
+  // Neither a new batch nor a burst changes the kind of cloth or rack.
+  claim every method { @cloth == old @cloth and @rack == old @rack }
   claim every pub method except [tick] { @bursts == old @bursts and @mending == old @mending }
 
 // The batch gave its own flow at the pressure that the tick began with, to the milliliter, or else
@@ -54,7 +55,8 @@ spec fn has_drained(was: Press, now: Press) -> Bool {
   after.fineness == before.fineness
     and after.bound == before.bound
     and (
-      1000 * (before.free - after.free) - min(before.flow(was.pressure), 1000 * before.free)
+      1000 * (before.free - after.free)
+        - min(before.flow(was.pressure, was.rack), 1000 * before.free)
     ).abs() < 1000
 }
 
@@ -73,7 +75,7 @@ pub spec fn has_ticked(was: Press, now: Press) -> Bool {
 
 pub data Outflow { drained: Juice = 0, sprayed: Juice = 0 }
 
-pub fn Press.new(cloth: Cloth = :plain) -> Press { Press { cloth } }
+pub fn Press.new(cloth: Cloth = :plain, rack: Rack = :plain) -> Press { Press { cloth, rack } }
 
 pub fn Press.juice(self) -> Juice {
   if @pulp is some(batch) { batch.juice() } else { 0 }
@@ -82,7 +84,7 @@ pub fn Press.juice(self) -> Juice {
 // In milliliters a second.
 pub fn Press.flow(self) -> Int {
   batch = @pulp else return 0
-  batch.flow(@pressure) * ticks.per_second / 1000
+  batch.flow(@pressure, @rack) * ticks.per_second / 1000
 }
 
 pub fn Press.is_in_the_red(self) -> Bool { @pressure > @cloth.safe_pressure }
@@ -97,7 +99,7 @@ fn Press.can_squeeze(self) -> Bool { @pulp is not none and @mending == 0 }
 // Replaces the pulp, and returns the juice that was left in the old batch.
 pub fn Press.load(edit self, batch: Pulp) -> Juice {
   left = @juice()
-  self = Press { cloth: @cloth, pulp: batch, mending: @mending, bursts: @bursts }
+  self = Press { cloth: @cloth, rack: @rack, pulp: batch, mending: @mending, bursts: @bursts }
   left
 }
 
@@ -127,14 +129,14 @@ pub fn Press.tick(edit self) -> Outflow {
 
   // What drains is this batch's flow at this pressure, to the milliliter, or all that it has left.
   claim if old @pulp is some(batch) and @bursts == old @bursts {
-    (1000 * result.drained - min(batch.flow(old @pressure), 1000 * batch.free)).abs() < 1000
+    (1000 * result.drained - min(batch.flow(old @pressure, @rack), 1000 * batch.free)).abs() < 1000
   }
 
   claim @pulp?.fineness == (old @pulp)?.fineness
 
   // Parts of a milliliter are carried over, so a slow drip isn't rounded away.
   claim if old @pulp is some(batch) and @bursts == old @bursts and result.drained < batch.free {
-    1000 * result.drained + @seepage == old @seepage + batch.flow(old @pressure)
+    1000 * result.drained + @seepage == old @seepage + batch.flow(old @pressure, @rack)
   }
 
   claim has_ticked(old self, self)
@@ -153,7 +155,14 @@ pub fn Press.tick(edit self) -> Outflow {
 
 // Returns the juice that sprays out, which is half of what could still have been pressed.
 fn Press.burst(edit self) -> Juice {
-  self = Press { cloth: @cloth, pulp: @pulp, mending: mending_ticks, bursts: @bursts + 1 }
+  self = Press {
+    cloth: @cloth,
+    rack: @rack,
+    pulp: @pulp,
+    mending: mending_ticks,
+    bursts: @bursts + 1,
+  }
+
   edit batch = @pulp else return 0
   sprayed = batch.free / 2
   batch.free -= sprayed
@@ -162,7 +171,7 @@ fn Press.burst(edit self) -> Juice {
 
 fn Press.drain(edit self) -> Juice {
   edit batch = @pulp else return 0
-  microliters = @seepage + batch.flow(@pressure)
+  microliters = @seepage + batch.flow(@pressure, @rack)
   drained = min(microliters / 1000, batch.free)
   @seepage = microliters % 1000
   batch.free -= drained

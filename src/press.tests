@@ -7,8 +7,8 @@ fn press_with(fineness: Fineness) -> Press {
 }
 
 // It holds a fresh batch at 0%.
-fn press_at(pressure: Pressure, cloth: Cloth) -> Press {
-  Press { cloth, pulp: Pulp.of_crate(0), pressure }
+fn press_at(pressure: Pressure, cloth: Cloth = :plain, rack: Rack = :plain) -> Press {
+  Press { cloth, rack, pulp: Pulp.of_crate(0), pressure }
 }
 
 // Turns the screw at a steady speed, and stops early if the cloth bursts.
@@ -99,4 +99,19 @@ test "a strong cloth bursts too, and its replacement is strong" {
 
   _ = press.load(Pulp.of_crate(0))
   expect press.cloth is :strong
+}
+
+test "a slatted rack drains a quarter faster, and gets no more from the batch" {
+  (rack, flow) = each((Rack.plain, 200), (Rack.slatted, 250))
+  var press = press_at(200_000, rack: rack)
+  expect press.flow() == flow and press.pulp?.free == 1200
+  expect press.tick().drained == flow / 25
+  expect press.run(50, 200).drained == 1200 - flow / 25
+}
+
+test "the rack stays through a burst and a new batch" {
+  var press = press_at(1_500_000, rack: :slatted)
+  _ = press.tick()
+  _ = press.load(Pulp.of_crate(0))
+  expect press.bursts == 1 and press.rack is :slatted
 }

@@ -36,15 +36,21 @@ pub fn Pulp.is_spent(self) -> Bool { @free < 50 }
 
 fn resistance(fineness: Fineness) -> Int { 30_000 + 450 * fineness + 8 * fineness * fineness }
 
+// What the pulp lies on in the press. `speed` is how fast it drains there, in quarters.
+pub table Rack | speed: Size {
+  plain        | 4
+  slatted      | 5
+}
+
 // In microliters a tick.
-pub fn Pulp.flow(self, pressure: Pressure) -> Int {
+pub fn Pulp.flow(self, pressure: Pressure, rack: Rack) -> Int {
   claim result >= 0
   claim if pressure == 0 { result == 0 }
 
   // Even the finest pulp runs under a real squeeze.
   claim if @free > 0 and pressure >= 155_000 { result >= @free }
 
-  @free * pressure / resistance(@fineness)
+  @free * pressure * rack.speed / 4 / resistance(@fineness)
 }
 
 pub proof fn finer_pulp_has_more_to_give(coarser: Fineness, finer: Fineness) {
@@ -53,21 +59,37 @@ pub proof fn finer_pulp_has_more_to_give(coarser: Fineness, finer: Fineness) {
   claim Pulp.of_crate(coarser).free < Pulp.of_crate(finer).free
 }
 
-pub proof fn finer_pulp_drains_no_faster(coarser: Pulp, finer: Pulp, pressure: Pressure) {
+pub proof fn finer_pulp_drains_no_faster(
+  coarser: Pulp,
+  finer: Pulp,
+  pressure: Pressure,
+  rack: Rack,
+) {
   require coarser.fineness <= finer.fineness and coarser.free == finer.free
 
-  claim finer.flow(pressure) <= coarser.flow(pressure)
+  claim finer.flow(pressure, rack) <= coarser.flow(pressure, rack)
 }
 
 // From a pressure that barely shows on the gauge, each step of grinding slows a fresh batch.
-pub proof fn a_finer_batch_starts_slower(coarser: Fineness, pressure: Pressure) {
+pub proof fn a_finer_batch_starts_slower(coarser: Fineness, pressure: Pressure, rack: Rack) {
   require coarser < finest and pressure >= 10_000
 
-  claim Pulp.of_crate(coarser + 1).flow(pressure) < Pulp.of_crate(coarser).flow(pressure)
+  claim Pulp.of_crate(coarser + 1).flow(pressure, rack)
+    < Pulp.of_crate(coarser).flow(pressure, rack)
 }
 
-pub proof fn more_pressure_drains_no_slower(pulp: Pulp, lower: Pressure, higher: Pressure) {
+pub proof fn more_pressure_drains_no_slower(
+  pulp: Pulp,
+  lower: Pressure,
+  higher: Pressure,
+  rack: Rack,
+) {
   require lower <= higher
 
-  claim pulp.flow(lower) <= pulp.flow(higher)
+  claim pulp.flow(lower, rack) <= pulp.flow(higher, rack)
+}
+
+// Each rate is rounded down to the microliter, so they can miss by one.
+pub proof fn slats_drain_a_quarter_faster(pulp: Pulp, pressure: Pressure) {
+  claim 0 <= pulp.flow(pressure, :slatted) - pulp.flow(pressure, :plain) * 5 / 4 <= 1
 }
