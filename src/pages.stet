@@ -6,10 +6,11 @@ import ./paint {
 import ./report { EffortAccount, JuiceAccount, Report, Ribbon }
 import ./round { Stage }
 import ./takings { Takings }
+import ./upgrades { Item, Upgrades }
 import ./wheel { Energy }
 
-// This takes the place of the gauges.
-const notice = Area { column: 0, row: 15, width: paint.columns, height: 8 }
+// This takes the place of the gauges, and of the grass above them.
+const notice = Area { column: 0, row: 14, width: paint.columns, height: 9 }
 
 const instructions: [(Str, Str); 6] = [
   ("← → or F J", "Pedal with each foot in turn, as the marker reaches the green."),
@@ -52,7 +53,7 @@ pub fn draw_instructions(edit frame: Frame) {
   }
 }
 
-pub fn draw_briefing(edit frame: Frame, stage: Stage) {
+pub fn draw_briefing(edit frame: Frame, stage: Stage, owned: Upgrades) {
   write_centered(edit frame, 0, "Round {Int(stage) + 1} of {Stage.all.size}", amber)
   paint.panel(edit frame, notice, stage.title, slate)
   for index, line in story(stage) { write(edit frame, 2, notice.row + 1 + index, line) }
@@ -61,12 +62,17 @@ pub fn draw_briefing(edit frame: Frame, stage: Stage) {
     edit frame,
     2,
     notice.row + 4,
-    "You have {stage.crates} crates. Customers will wait {stage.patience} seconds.",
+    "You have {stage.crates_with(owned)} crates. Customers will wait {stage.patience} seconds.",
     tan,
   )
+  names = Item.all.filter(item => owned.has(item)).map(item => item.title.lower_ascii())
+  if not names.is_empty() {
+    write(edit frame, 2, notice.row + 5, "You own: {names.join(", ")}.", tan)
+  }
+
   for index, ribbon in Ribbon.all {
     goal = "{ribbon_name(ribbon)}: {report.cups_for(stage, ribbon)} cups"
-    write(edit frame, 2 + 26 * index, notice.row + 6, goal, ribbon_color(ribbon))
+    write(edit frame, 2 + 26 * index, notice.row + 7, goal, ribbon_color(ribbon))
   }
 }
 

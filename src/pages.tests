@@ -87,9 +87,21 @@ test "the results list each round, and three blue ribbons are best in show" {
 }
 
 test "a briefing gives the round's apples and goals" {
-  shown = words_of((edit frame) => draw_briefing(edit frame, :noon))
+  shown = words_of((edit frame) => draw_briefing(edit frame, :noon, Upgrades {}))
   expect shown.contains("Round 2 of 3") and shown.contains("8 crates")
-  expect shown.contains("blue ribbon: 31 cups")
+  expect shown.contains("blue ribbon: 31 cups") and not shown.contains("You own")
+}
+
+test "a briefing names just what's owned, and only the last counts the extra crate" (
+  owned: Upgrades,
+) {
+  (stage, crates) = each((Stage.noon, 8), (Stage.evening, if owned.has_crate { 3 } else { 2 }))
+  shown = words_of((edit frame) => draw_briefing(edit frame, stage, owned))
+  expect shown.contains("You have {crates} crates")
+  expect shown.contains("sharp blades") == owned.has_blades
+  expect shown.contains("strong cloth") == owned.has_cloth
+  expect shown.contains("slatted rack") == owned.has_rack
+  expect shown.contains("extra crate") == owned.has_crate
 }
 
 test "a report with no effort in it can be drawn" {

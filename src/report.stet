@@ -55,7 +55,7 @@ pub data Report {
 
 pub fn Report.new(played: Round) -> Report {
   claim result.cups == played.line.cups_served and result.juice.served == result.cups * cup
-  claim result.juice.total() == played.stage.crates * crate_juice
+  claim result.juice.total() == played.stage.crates_with(played.upgrades) * crate_juice
   claim result.effort.total() == played.mill.wheel.pedaled
 
   // Each line is the round's own figure, since a total can't show that two were swapped.

@@ -9,6 +9,12 @@ test "an idle round leaves all of the juice in the apples" {
   expect report.effort.total() == 0 and report.ribbon() is none
 }
 
+test "the extra crate's juice is in the last round's report" {
+  player = Player { fineness: 60, owns: Upgrades { has_crate: true } }
+  report = Report.new(player.play(:evening))
+  expect report.juice.total() == 9000 and report.juice.in_apples == 0
+}
+
 test "a crushed batch in the grinder counts as pulp" {
   report = Report.new(Player { fineness: 100 }.play(:morning, ticks: 400))
   expect report.juice.in_pulp == 3000 and report.juice.in_apples == 6000

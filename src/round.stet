@@ -21,6 +21,12 @@ pub table Stage | title: Str       | crates: Size | gap: Int | patience: Int {
   evening       | "Last apples"    | 2            | 7        | 60
 }
 
+pub fn Stage.crates_with(self, owned: Upgrades) -> Size {
+  claim result == if self is :evening and owned.has_crate { 3 } else { @crates }
+
+  if self is :evening and owned.has_crate { @crates + 1 } else { @crates }
+}
+
 pub type Round {
   pub readonly stage: Stage,
   pub readonly upgrades: Upgrades = Upgrades {},
@@ -32,7 +38,7 @@ pub type Round {
   claim @mill.served == @line.cups_served * cup
   // No round ends with a full cup in the jug while someone in line wants one.
   claim if @elapsed >= length { @mill.jug < cup or @line.waiting.is_empty() }
-  claim @mill.crates_delivered == @stage.crates
+  claim @mill.crates_delivered == @stage.crates_with(@upgrades)
   // The mill has just what was bought for it, all through the round.
   claim @mill.is_fitted_with(@upgrades)
   claim every method { @stage == old @stage and @upgrades == old @upgrades }
@@ -45,7 +51,9 @@ pub type Round {
 
 // Nothing has happened yet.
 pub spec fn Round.is_fresh(self) -> Bool {
-  @elapsed == 0 and @line.arrivals == 0 and @mill == Mill.new(@stage.crates, @upgrades)
+  @elapsed == 0
+    and @line.arrivals == 0
+    and @mill == Mill.new(@stage.crates_with(@upgrades), @upgrades)
 }
 
 pub fn Round.new(stage: Stage, seed: u64, owned: Upgrades = Upgrades {}) -> Round {
@@ -54,7 +62,7 @@ pub fn Round.new(stage: Stage, seed: u64, owned: Upgrades = Upgrades {}) -> Roun
   Round {
     stage,
     upgrades: owned,
-    mill: Mill.new(stage.crates, owned),
+    mill: Mill.new(stage.crates_with(owned), owned),
     line: Line.new(random.new(seed)),
   }
 }

@@ -110,7 +110,7 @@ fn draw(state: Game) -> Frame {
   if state.screen is not :report | :results { frame.put_frame(0, 1, scene.draw(state.round)) }
   match state.screen {
     :title => pages.draw_instructions(edit frame)
-    :briefing => pages.draw_briefing(edit frame, state.round.stage)
+    :briefing => pages.draw_briefing(edit frame, state.round.stage, state.round.upgrades)
     :playing | :paused => {
       dashboard.draw_score(edit frame, state.round)
       dashboard.draw_gauges(edit frame, state.round.mill)

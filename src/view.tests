@@ -294,8 +294,9 @@ test "each screen ends with its keys, and shows the stall until the round is ove
   stall.put_frame(0, 1, scene.draw(tester.state.round))
   for row in 1..=14 {
     is_score = row == 1 and screen is :playing | :paused
+    is_notice = row == 14 and screen is :title | :briefing
     expect (lines[row].trim_end() == stall.text().lines()[row].trim_end())
-      == (screen is not :report | :results and not is_score)
+      == (screen is not :report | :results and not is_score and not is_notice)
   }
 }
 
