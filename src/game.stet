@@ -4,18 +4,35 @@ import ./line { is_front_sent_back }
 import ./mill {
   Action, is_paid_for, is_pedaled_by, is_pressed_once, is_unpedaled, is_unpressed, is_unworked,
 }
-import ./report { Report }
+import ./report { Report, coins_earned, total_takings }
 import ./round { Round, Stage }
+import ./takings { Coins }
+import ./upgrades { Item, Upgrades }
+import ./takings { Coins }
 
-pub type Screen = title | briefing | playing | paused | report | results
+pub type Screen = title | briefing | playing | paused | report | market | results
+
+// How an item stands at the market. One that's `bought` in this visit can still be returned.
+pub type Offer = not_offered | for_sale | bought | owned
 
 pub type Game {
   pub readonly screen: Screen = :title,
   pub readonly round: Round,
   // The reports of the rounds that the player has moved on from.
   pub readonly reports: List<Report> = [],
+  pub readonly owned: Upgrades = Upgrades {},
+  // How many more coins were needed for the item that the market has just refused.
+  pub readonly shortfall: Coins? = none,
   rng: random.Rng,
 }
+  // The purse is never below zero.
+  claim @owned.list_price() <= coins_earned(@reports)
+  // Each of today's rounds is counted once, when the player moves on from it.
+  claim @reports.size == Int(@round.stage) + (if @screen is :market | :results { 1 } else { 0 })
+  claim if @screen is :market { @round.stage is not :evening }
+  // A round is played with just what the player owns.
+  claim @screen is :market or @round.upgrades == @owned
+  claim every method except [proceed, trade] { @owned == old @owned }
   // Moving between screens leaves the round alone, or starts one from nothing.
   claim every method except [act, send_front_back, tick] {
     identical(@round, old @round) or @round.is_fresh()
@@ -23,7 +40,7 @@ pub type Game {
   claim every method except [proceed] { @reports == old @reports }
 
 pub fn Game.new(seed: Int) -> Game {
-  claim result.round.is_fresh()
+  claim result.round.is_fresh() and result.reports.is_empty() and result.owned == Upgrades {}
 
   var rng = random.new(seed)
   first = Round.new(:morning, rng.next())
@@ -76,9 +93,14 @@ pub fn Game.pause(edit self) {
 pub fn Game.proceed(edit self) {
   claim match old @screen {
     :report => @reports == old @reports + [Report.new(old @round)]
+    :market => @reports == old @reports
     :results => @reports.is_empty()
     else => @reports == old @reports and identical(@round, old @round)
   }
+
+  // Only a new day takes away what was bought.
+  claim @owned == if old @screen is :results { Upgrades {} } else { old @owned }
+  claim (@screen is :market) == (old @screen is :report and old @round.stage is not :evening)
 
   match @screen {
     :title => @screen = :briefing
@@ -86,24 +108,72 @@ pub fn Game.proceed(edit self) {
     :playing => {}
     :report => {
       @reports.push(Report.new(@round))
-      if Stage.all.get(Int(@round.stage) + 1) is some(next) {
-        @brief(next)
-      } else {
-        @screen = :results
-      }
+      @screen = if @reports.size < Stage.all.size { :market } else { :results }
+    }
+    :market => {
+      @shortfall = none
+      @brief()
     }
     :results => {
-      @reports.clear()
-      @brief(:morning)
+      first = Round.new(:morning, @rng.next())
+      self = Game { screen: :briefing, round: first, rng: @rng }
     }
   }
 }
 
 pub fn Game.retry(edit self) {
-  if @screen is :paused | :report { @brief(@round.stage) }
+  claim @round.stage == old @round.stage
+  claim @screen == if old @screen is :paused | :report { :briefing } else { old @screen }
+
+  if @screen is :paused | :report { @brief() }
 }
 
-fn Game.brief(edit self, stage: Stage) {
-  @round = Round.new(stage, @rng.next())
+// Sets up the first round that the player hasn't moved on from.
+fn Game.brief(edit self) {
+  @round = Round.new(Stage.all[@reports.size], @rng.next(), @owned)
   @screen = :briefing
+}
+
+pub fn Game.purse(self) -> Coins {
+  claim result == coins_earned(@reports) - @owned.list_price()
+
+  total_takings(@reports) - @owned.price()
+}
+
+// At the market, `round` is still the one just played, so it has what was bought before.
+pub fn Game.offer(self, item: Item) -> Offer {
+  if @screen is not :market or (item is :crate and @round.stage is :morning) { return :not_offered }
+  if @round.upgrades.has(item) { :owned } else if @owned.has(item) { :bought } else { :for_sale }
+}
+
+// Buys the item, or returns it if it was bought in this visit.
+pub fn Game.trade(edit self, item: Item) {
+  spec coins = coins_earned(old @reports) - (old @owned).list_price()
+  spec is_on_sale = old @screen is :market
+    and not (old @round.upgrades).has(item)
+    and (item is not :crate or old @reports.size == 2)
+
+  claim identical(self, Game { ..old self, owned: @owned, shortfall: @shortfall })
+  claim every other: Item {
+    other == item or @owned.has(other) == (old @owned).has(other)
+  }
+
+  claim if not is_on_sale {
+    identical(self, old self)
+  } else if (old @owned).has(item) {
+    not @owned.has(item) and @shortfall is none
+  } else if coins >= item.price {
+    @owned.has(item) and @shortfall is none
+  } else {
+    not @owned.has(item) and @shortfall is some(needed) and needed == item.price - coins
+  }
+
+  match @offer(item) {
+    :not_offered | :owned => {}
+    :for_sale if @purse() < item.price => @shortfall = item.price - @purse()
+    :for_sale | :bought => {
+      @owned.set(item, not @owned.has(item))
+      @shortfall = none
+    }
+  }
 }

@@ -1,3 +1,5 @@
+import ./round { round_that_took }
+
 pub fn game_playing(current: Round) -> Game {
   Game { ..Game.new(1), screen: :playing, round: current }
 }
@@ -13,6 +15,14 @@ fn Game.sit_out_round(edit self) {
   for _ in 0..round.length { @tick() }
 }
 
+// Goes from a briefing to the report of a round that took this much.
+pub fn play_round_taking(edit game: Game, coins: Size) {
+  expect game.screen is :briefing
+  game.proceed()
+  game.round = round_that_took(game.round, coins)
+  game.tick()
+}
+
 test "a day has three rounds and their results, and then starts afresh" {
   var game = briefed_game()
   for stage in Stage.all {
@@ -20,6 +30,10 @@ test "a day has three rounds and their results, and then starts afresh" {
     game.sit_out_round()
     expect game.screen is :report
     game.proceed()
+    if stage is not :evening {
+      expect game.screen is :market
+      game.proceed()
+    }
   }
 
   expect game.screen is :results and game.reports.map(done => done.stage) == Stage.all

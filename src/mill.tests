@@ -17,6 +17,21 @@ pub fn mill_with_juice(crates: Size, jug: Juice) -> Mill {
   }
 }
 
+// Every crate has been crushed and thrown out, and this much of their juice was served.
+pub fn mill_used_up(fresh: Mill, served: Juice) -> Mill {
+  var wheel = Wheel.new()
+  work = fresh.crates_delivered * fresh.grinder.blades.crushing_work
+  wheel.push(Stroke { delivered: work })
+  wheel.spend(work, work)
+  Mill {
+    ..fresh,
+    wheel,
+    grinder: Grinder.new(0, fresh.grinder.blades),
+    served,
+    discarded: fresh.crates_delivered * crate_juice - served,
+  }
+}
+
 // Its last batch is in the press, at this pressure, and has the belt. The wheel is at 200 rpm.
 pub fn mill_on_last_batch(
   free: pulp.BatchJuice,

@@ -1,5 +1,6 @@
 // The screens between rounds.
 import extra/tui { Color, Frame }
+import ./game { Game }
 import ./paint {
   Area, amber, bar, coins, cream, gray, green, milliliters, red, slate, tan, write, write_centered,
 }
@@ -143,6 +144,31 @@ fn draw_account(
     if total > 0 {
       write(edit frame, column + 25, row, bar(share.amount, total, 13), share.color)
     }
+  }
+}
+
+pub fn draw_market(edit frame: Frame, state: Game) {
+  write_centered(edit frame, 1, "The market", amber)
+  write_centered(edit frame, 3, "Your purse holds {coins(state.purse())}.")
+
+  items = Item.all.filter(item => state.offer(item) is not :not_offered)
+  area = Area { column: 4, row: 5, width: 72, height: 3 * items.size + 3 }
+  paint.panel(edit frame, area, "Yours for the rest of the day", slate)
+  for index, item in items {
+    row = area.row + 2 + 3 * index
+    write(edit frame, 8, row, "{item.key}", amber)
+    write(edit frame, 12, row, item.title.pad_end(18) + coins(item.price))
+    write(edit frame, 12, row + 1, item.effect, tan)
+    match state.offer(item) {
+      :bought => write(edit frame, 44, row, "Bought ({item.key} returns it)", green)
+      :owned => write(edit frame, 44, row, "Owned", green)
+      :for_sale | :not_offered => {}
+    }
+  }
+
+  if state.shortfall is some(needed) {
+    words = "You need {needed.with_noun("more coin", "more coins")}."
+    write_centered(edit frame, area.row + area.height + 1, words, red)
   }
 }
 

@@ -3,7 +3,7 @@ import ./grinder { Grinder }
 import ./mill { cup }
 import ./pulp { Juice, crate_juice }
 import ./round { Round, Stage }
-import ./takings { Takings }
+import ./takings { Coins, Takings }
 import ./wheel { Energy, Waste }
 
 // From worst to best.
@@ -101,3 +101,14 @@ pub fn Report.new(played: Round) -> Report {
 pub fn Report.ribbon(self) -> Ribbon? { ribbon_won(@stage, @cups) }
 
 pub fn Report.takings(self) -> Takings { Takings.new(@cups, @satisfied, @bursts) }
+
+// What these rounds paid.
+pub spec fn coins_earned(reports: [Report]) -> Int {
+  reports.sum(done => max(2 * done.cups + 3 * done.satisfied - 5 * done.bursts, 0))
+}
+
+pub fn total_takings(reports: [Report]) -> Coins {
+  claim result == coins_earned(reports)
+
+  reports.sum(done => done.takings().total())
+}

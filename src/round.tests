@@ -1,5 +1,5 @@
 import ./line { Line, Order, line_wanting }
-import ./mill { mill_with_juice }
+import ./mill { mill_used_up, mill_with_juice }
 import ./player { Player }
 
 fn cups(stage: Stage, player: Player) -> Int { player.play(stage).line.cups_served }
@@ -7,6 +7,21 @@ fn cups(stage: Stage, player: Player) -> Int { player.play(stage).line.cups_serv
 // A morning round. Its next pouring is 9 ticks away, and its next customer nearly six seconds.
 pub fn round_with(line: Line, jug: Size) -> Round {
   Round { stage: :morning, mill: mill_with_juice(3, jug), line, elapsed: 1 }
+}
+
+// Skips to the last tick of a fresh round, which has taken this much.
+pub fn round_that_took(fresh: Round, coins: Size) -> Round {
+  var line = line_wanting(List.filled(coins / 5, Order(1)) + [3])
+  for _ in 0..coins / 5 + coins % 5 / 2 { line.serve() }
+  played = Round {
+    ..fresh,
+    mill: mill_used_up(fresh.mill, line.cups_served * cup),
+    line,
+    elapsed: length - 1,
+  }
+
+  expect played.takings().total() == coins
+  played
 }
 
 test "a round lasts two minutes, and then nothing changes" {

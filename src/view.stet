@@ -11,6 +11,7 @@ import ./paint
 import ./report { Report }
 import ./scene
 import ./ticks
+import ./upgrades { Item }
 
 table action_for(key: tui.Key) -> Action? {
   :left or :char('f')  => :pedal(:left)
@@ -28,6 +29,7 @@ table key_help(screen: Screen) -> Str {
   :playing  => "←→ pedal   ↑↓ gear   Space belt   Enter load   Tab to back   P pause   Q quit"
   :paused   => "P resume   R restart round   Q quit"
   :report   => "N next   R retry round   Q quit"
+  :market   => "Number keys buy or return   Enter go on   Q quit"
   :results  => "Enter play again   Q quit"
 }
 
@@ -87,13 +89,17 @@ fn handle_key(edit state: Game, key: tui.Key) -> Bool {
   }
 
   match (state.screen, key) {
-    (:title | :results, :enter) => state.proceed()
+    (:title | :market | :results, :enter) => state.proceed()
     (:playing, :char('p') | :escape) => state.pause()
     (:playing, :tab) => state.send_front_back()
     (:paused, :char('p') | :escape) => state.proceed()
     // No key that works the mill may leave the report, since a round ends in mid-stroke.
     (:report, :char('n')) => state.proceed()
     (:paused | :report, :char('r')) => state.retry()
+    (:market, :char(typed)) => {
+      item = Item.all.first_where(listed => listed.key == typed) else return false
+      state.trade(item)
+    }
     (:briefing | :playing, _) => {
       action = action_for(key) else return false
       if state.screen is :briefing and action is :pedal(_) { state.proceed() }
@@ -107,7 +113,10 @@ fn handle_key(edit state: Game, key: tui.Key) -> Bool {
 
 fn draw(state: Game) -> Frame {
   var frame = paint.blank_screen()
-  if state.screen is not :report | :results { frame.put_frame(0, 1, scene.draw(state.round)) }
+  if state.screen is not :report | :market | :results {
+    frame.put_frame(0, 1, scene.draw(state.round))
+  }
+
   match state.screen {
     :title => pages.draw_instructions(edit frame)
     :briefing => pages.draw_briefing(edit frame, state.round.stage, state.round.upgrades)
@@ -117,6 +126,7 @@ fn draw(state: Game) -> Frame {
       draw_advice(edit frame, state)
     }
     :report => pages.draw_report(edit frame, Report.new(state.round))
+    :market => pages.draw_market(edit frame, state)
     :results => pages.draw_results(edit frame, state.reports)
   }
 

@@ -1,9 +1,10 @@
 // A Session runs the view with no terminal.
-import ./game { game_playing }
+import ./game { game_playing, play_round_taking }
 import ./line { Customer, line_with }
 import ./mill { Mill }
 import ./player { Player }
 import ./round { Stage, round_with }
+import ./upgrades { Upgrades }
 
 const up = "\x1b[A"
 const down = "\x1b[B"
@@ -156,11 +157,105 @@ test "keys lead through a whole day, and late strokes don't dismiss a report" {
     tester.press("fjdk \r{left}{right}{up}{down}")
     expect tester.screen().contains("Cups served")
     tester.press("n")
+    if number < 3 {
+      expect tester.screen().contains("The market")
+      tester.press("\r")
+    }
   }
 
   expect tester.screen().contains("You served 0 cups")
   tester.press("\r")
   expect tester.screen().contains("Round 1 of 3")
+}
+
+// The screen, with single spaces between its words.
+fn Tester.words(edit self) -> Text { @screen().words().list().join(" ") }
+
+// Plays the round that's being briefed, and leaves its report.
+fn Tester.earn(edit self, coins: Size) {
+  play_round_taking(edit @state, coins)
+  @press("n")
+}
+
+fn Tester.expect_purse_after(edit self, keys: Str, coins: Int) {
+  @press(keys)
+  expect @screen().contains("Your purse holds {coins} coins.")
+}
+
+test "the market lists each item's key, price and effect, and the crate only at the second" {
+  var tester = after_keys("\r")
+  for is_second in [false, true] {
+    tester.earn(0)
+    shown = tester.words()
+    expect shown.contains(
+      "1 Sharp blades 40 coins │ │ Crushing and grinding take half the energy. │"
+    )
+    expect shown.contains("2 Strong cloth 70 coins │ │ The red begins above 400 kPa. │")
+    expect shown.contains(
+      "3 Slatted rack 70 coins │ │ Pulp drains a quarter faster at the same pressure. │"
+    )
+    expect shown.contains("4 Extra crate 60 coins │ │ Last apples has three crates. │") == is_second
+    tester.press("\r")
+  }
+}
+
+test "items are bought, refused and returned at two markets, and then the last round has them" {
+  var tester = after_keys("\r")
+  tester.earn(75)
+  tester.expect_purse_after("", 75)
+  tester.expect_purse_after("1", 35)
+  expect tester.words().contains("Sharp blades 40 coins Bought (1 returns it)")
+
+  tester.expect_purse_after("2", 35)
+  expect tester.screen().contains("You need 35 more coins.")
+
+  tester.expect_purse_after("1", 75)
+  expect not tester.screen().contains("You need") and not tester.screen().contains("Bought")
+
+  tester.expect_purse_after("2", 5)
+  before = tester.screen()
+  tester.press("4")
+  expect tester.screen() == before
+
+  tester.press("\r")
+  tester.earn(125)
+  tester.expect_purse_after("", 130)
+  expect tester.words().contains("Strong cloth 70 coins Owned")
+
+  tester.expect_purse_after("2", 130)
+  tester.expect_purse_after("3", 60)
+  tester.expect_purse_after("4", 0)
+  tester.press("\r")
+  expect tester.screen().contains("You own: strong cloth, slatted rack, extra crate.")
+  expect tester.screen().contains("You have 3 crates.")
+
+  tester.press("f")
+  while tester.state.screen is :playing { tester.state.tick() }
+  expect tester.screen().contains("The apples held 9,000 ml")
+}
+
+test "a refusal for want of one coin says so, and is gone by the next market" {
+  var tester = after_keys("\r")
+  tester.earn(39)
+  tester.expect_purse_after("1", 39)
+  expect tester.screen().contains("You need 1 more coin.")
+
+  tester.press("\r")
+  tester.earn(0)
+  expect not tester.screen().contains("You need")
+}
+
+test "a retried round earns nothing, keeps what was bought, and doesn't reopen the market" {
+  var tester = after_keys("\r")
+  tester.earn(75)
+  tester.press("2\r")
+  play_round_taking(edit tester.state, 140)
+  tester.press("r")
+  expect tester.screen().contains("Round 2 of 3") and tester.screen().contains("strong cloth")
+  expect tester.state.round.mill.press.cloth is :strong and tester.state.purse() == 5
+
+  tester.earn(100)
+  tester.expect_purse_after("", 105)
 }
 
 test "R restarts a round only from a pause" {
@@ -199,8 +294,13 @@ fn crush_a_batch(edit state: Game) {
 // The keys as README.md and each screen's last line give them.
 fn do_as_documented(edit state: Game, key: Str) {
   match (state.screen, key) {
-    (:title | :results, "enter") | (:paused, "p" | "escape") | (:report, "n") => state.proceed()
+    (:title | :market | :results, "enter") | (:paused, "p" | "escape") | (:report, "n") =>
+      state.proceed()
     (:paused | :report, "r") => state.retry()
+    (:market, "1") => state.trade(:blades)
+    (:market, "2") => state.trade(:cloth)
+    (:market, "3") => state.trade(:rack)
+    (:market, "4") => state.trade(:crate)
     (:briefing, "left" | "f" | "right" | "j") => {
       state.proceed()
       do_as_documented(edit state, key)
@@ -223,6 +323,8 @@ fn summary(state: Game) -> (Screen, Stage, Int, Mill, List<Customer>, List<Repor
   (state.screen, current.stage, current.elapsed, current.mill, current.line.waiting, state.reports)
 }
 
+fn wealth(state: Game) -> (Int, Upgrades, Int?) { (state.purse(), state.owned, state.shortfall) }
+
 test "on every screen, each key does what's documented, and the rest do nothing" {
   start = Tester.at(each(Screen.all)).state
   var keys: List<(Text, tui.Key)> = [
@@ -243,6 +345,7 @@ test "on every screen, each key does what's documented, and the rest do nothing"
     _ = tester.screen()
     do_as_documented(edit expected, name)
     expect (name, summary(tester.state)) == (name, summary(expected))
+    expect (name, wealth(tester.state)) == (name, wealth(expected))
     expect tester.session.has_quit() == (name == "q")
   }
 }
@@ -296,7 +399,7 @@ test "each screen ends with its keys, and shows the stall until the round is ove
     is_score = row == 1 and screen is :playing | :paused
     is_notice = row == 14 and screen is :title | :briefing
     expect (lines[row].trim_end() == stall.text().lines()[row].trim_end())
-      == (screen is not :report | :results and not is_score and not is_notice)
+      == (screen is not :report | :market | :results and not is_score and not is_notice)
   }
 }
 
