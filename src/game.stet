@@ -23,6 +23,8 @@ pub type Game {
   pub readonly owned: Upgrades = Upgrades {},
   // How many more coins were needed for the item that the market has just refused.
   pub readonly shortfall: Coins? = none,
+  // The most that a finished day has taken since the program started.
+  pub readonly best_total: Coins = 0,
   rng: random.Rng,
 }
   // The purse is never below zero.
@@ -37,7 +39,9 @@ pub type Game {
   claim every method except [act, send_front_back, tick] {
     identical(@round, old @round) or @round.is_fresh()
   }
-  claim every method except [proceed] { @reports == old @reports }
+  claim every method except [proceed] {
+    @reports == old @reports and @best_total == old @best_total
+  }
 
 pub fn Game.new(seed: Int) -> Game {
   claim result.round.is_fresh() and result.reports.is_empty() and result.owned == Upgrades {}
@@ -98,6 +102,13 @@ pub fn Game.proceed(edit self) {
     else => @reports == old @reports and identical(@round, old @round)
   }
 
+  claim @best_total
+    == if @screen is :results {
+      max(old @best_total, coins_earned(@reports))
+    } else {
+      old @best_total
+    }
+
   // Only a new day takes away what was bought.
   claim @owned == if old @screen is :results { Upgrades {} } else { old @owned }
   claim (@screen is :market) == (old @screen is :report and old @round.stage is not :evening)
@@ -108,7 +119,12 @@ pub fn Game.proceed(edit self) {
     :playing => {}
     :report => {
       @reports.push(Report.new(@round))
-      @screen = if @reports.size < Stage.all.size { :market } else { :results }
+      if @reports.size < Stage.all.size {
+        @screen = :market
+      } else {
+        @best_total = max(@best_total, total_takings(@reports))
+        @screen = :results
+      }
     }
     :market => {
       @shortfall = none
@@ -116,7 +132,7 @@ pub fn Game.proceed(edit self) {
     }
     :results => {
       first = Round.new(:morning, @rng.next())
-      self = Game { screen: :briefing, round: first, rng: @rng }
+      self = Game { screen: :briefing, round: first, best_total: @best_total, rng: @rng }
     }
   }
 }

@@ -6,7 +6,7 @@ import ./paint {
 }
 import ./report { EffortAccount, JuiceAccount, Report, Ribbon }
 import ./round { Stage }
-import ./takings { Takings }
+import ./takings { Coins, Takings }
 import ./upgrades { Item, Upgrades }
 import ./wheel { Energy }
 
@@ -172,27 +172,47 @@ pub fn draw_market(edit frame: Frame, state: Game) {
   }
 }
 
-pub fn draw_results(edit frame: Frame, reports: [Report]) {
-  write_centered(edit frame, 3, "The fair is over", amber)
-  paint.panel(edit frame, Area { column: 1, row: 5, width: 78, height: 11 }, "Your day", slate)
-  write(edit frame, 4, 7, results_row("", "Cups", "Left in pulp", "Effort wasted"), gray)
+pub fn draw_results(edit frame: Frame, reports: [Report], best_total: Coins) {
+  write_centered(edit frame, 1, "The fair is over", amber)
+  paint.panel(edit frame, Area { column: 0, row: 3, width: 80, height: 11 }, "Your day", slate)
+  write(edit frame, 2, 5, results_row("", "Cups", "Left in pulp", "Effort wasted", "Takings"), gray)
   for index, outcome in reports {
-    row = 9 + 2 * index
+    row = 7 + 2 * index
     in_pulp = milliliters(outcome.juice.in_pulp)
     wasted = wasted_effort(outcome.effort)
-    write(edit frame, 4, row, results_row(outcome.stage.title, "{outcome.cups}", in_pulp, wasted))
-    write(edit frame, 62, row, ribbon_name(outcome.ribbon()), ribbon_color(outcome.ribbon()))
+    earned = "{outcome.takings().total()}"
+    write(
+      edit frame,
+      2,
+      row,
+      results_row(outcome.stage.title, "{outcome.cups}", in_pulp, wasted, earned),
+    )
+    write(edit frame, 64, row, ribbon_name(outcome.ribbon()), ribbon_color(outcome.ribbon()))
   }
 
   cups = reports.sum(outcome => outcome.cups)
-  write_centered(edit frame, 17, "You served {cups.with_noun("cup", "cups")} today.")
+  total = report.total_takings(reports)
+  write_centered(edit frame, 15, "You served {cups.with_noun("cup", "cups")} today.")
+  write_centered(
+    edit frame,
+    17,
+    "Total takings: {coins(total)}     Best total: {coins(best_total)}",
+  )
   if reports.all(outcome => outcome.ribbon() == :blue) {
     write_centered(edit frame, 19, "★ ★ ★  Best in show  ★ ★ ★", paint.blue)
   }
+
+  if total >= report.champion_total {
+    write_centered(edit frame, 21, "★ ★ ★  Grand champion  ★ ★ ★", amber)
+  }
 }
 
-fn results_row(stage: Str, cups: Str, in_pulp: Str, wasted: Str) -> Text {
-  stage.pad_end(16) + cups.pad_start(5) + in_pulp.pad_start(16) + wasted.pad_start(17)
+fn results_row(stage: Str, cups: Str, in_pulp: Str, wasted: Str, earned: Str) -> Text {
+  stage.pad_end(14)
+    + cups.pad_start(5)
+    + in_pulp.pad_start(15)
+    + wasted.pad_start(16)
+    + earned.pad_start(10)
 }
 
 fn kilojoules(energy: Energy) -> Text { "{(F64(energy) / 1e6).to_fixed(1)} kJ" }

@@ -78,12 +78,21 @@ test "spent pulp is listed just below the idle machine, and the whole account is
 
 test "the results list each round, and three blue ribbons are best in show" {
   mixed =
-    words_of((edit frame) => draw_results(edit frame, [sample, Report { ..sample, cups: 21 }]))
-  expect mixed.contains("Morning stroll 15 1,700 ml 3.2 kJ (32%) ★ red ribbon")
+    words_of((edit frame) => draw_results(edit frame, [sample, Report { ..sample, cups: 21 }], 200))
+  expect mixed.contains("Morning stroll 15 1,700 ml 3.2 kJ (32%) 46 ★ red ribbon")
   expect mixed.contains("36 cups") and not mixed.contains("Best in show")
 
   best = Stage.all.map(stage => Report { ..sample, stage, cups: 31 })
-  expect words_of((edit frame) => draw_results(edit frame, best)).contains("Best in show")
+  expect words_of((edit frame) => draw_results(edit frame, best, 234)).contains("Best in show")
+}
+
+test "grand champion and best in show are won apart, and can be won together" {
+  (cups, satisfied, is_champion, is_best_in_show) =
+    each((31, 15, false, true), (31, 16, true, true), (30, 17, true, false))
+  day = Stage.all.map(stage => Report { ..sample, stage, cups, satisfied })
+  shown = words_of((edit frame) => draw_results(edit frame, day, 400))
+  expect shown.contains("Grand champion") == is_champion
+  expect shown.contains("Best in show") == is_best_in_show
 }
 
 test "a briefing gives the round's apples and goals" {

@@ -29,6 +29,9 @@ pub fn ribbon_won(stage: Stage, cups: Int) -> Ribbon? {
   none
 }
 
+// A day whose takings reach this makes the player grand champion.
+pub const champion_total = 310
+
 pub data JuiceAccount {
   served: Juice,
   stored: Juice,

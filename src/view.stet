@@ -127,7 +127,7 @@ fn draw(state: Game) -> Frame {
     }
     :report => pages.draw_report(edit frame, Report.new(state.round))
     :market => pages.draw_market(edit frame, state)
-    :results => pages.draw_results(edit frame, state.reports)
+    :results => pages.draw_results(edit frame, state.reports, state.best_total)
   }
 
   paint.write_centered(edit frame, paint.rows - 1, key_help(state.screen), paint.gray)

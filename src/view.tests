@@ -256,6 +256,33 @@ test "a retried round earns nothing, keeps what was bought, and doesn't reopen t
 
   tester.earn(100)
   tester.expect_purse_after("", 105)
+
+  tester.press("\r")
+  tester.earn(0)
+  noon = tester.screen().lines().first_where(row => row.contains("Noon rush")) else panic("no row")
+  expect noon.contains(" 100  ") and tester.screen().contains("Total takings: 175 coins")
+}
+
+test "spending doesn't reduce a day's total, and the next day keeps only the best total" {
+  var tester = after_keys("\r")
+  for (coins, keys) in [(80, "2\r"), (140, "34\r"), (90, "")] {
+    tester.earn(coins)
+    tester.press(keys)
+  }
+
+  expect tester.state.owned.price() == 200
+  expect tester.words().contains("Total takings: 310 coins Best total: 310 coins")
+  expect tester.words().contains("Grand champion")
+
+  tester.press("\r")
+  expect tester.state.purse() == 0 and tester.state.round.mill == Mill.new(3)
+  for (coins, keys) in [(80, "\r"), (139, "\r"), (90, "")] {
+    tester.earn(coins)
+    tester.press(keys)
+  }
+
+  expect tester.words().contains("Total takings: 309 coins Best total: 310 coins")
+  expect not tester.words().contains("Grand champion")
 }
 
 test "R restarts a round only from a pause" {
