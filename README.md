@@ -14,10 +14,25 @@ It needs a terminal of at least 80 by 24, and looks best with 256 colors. It sav
 | Space | Throw the belt between the grinder and the press |
 | Enter | Load the press with the ground batch, and throw out the old one |
 | Tab | Send the front customer to the back of the line, with their patience and order unchanged |
+| 1 to 4 | At the market, buy an item, or return one that you've just bought. Enter goes on |
 | P or Esc | Pause. R then restarts the round |
 | Q | Quit |
 
 The beat quickens with the wheel, so shift up before it outruns your legs. Fine pulp has more juice to give, but drains slowly, and a screw that outruns the draining takes the pressure into the red, where the cloth soon bursts. A tight press keeps dripping by itself, so grind the next batch while you wait. Once a batch can give less than 50 ml it's spent, and squeezing it is wasted effort.
+
+## Coins
+Each cup pays 2 coins, and each filled order tips 3, whatever its size. So Tab can bring a small order, or a customer who's about to leave, to the front. Each burst costs 5, but never takes a round below zero. A round's takings go into your purse when you leave its report with N, and a try that you restart or retry earns nothing.
+
+The market follows the first and second reports. What you buy lasts the day, and each day starts with an empty purse and a plain mill.
+
+| Key | Item | Coins | Effect |
+|-|-|-|-|
+| 1 | Sharp blades | 40 | Crushing and grinding take half the energy |
+| 2 | Strong cloth | 70 | The red begins above 400 kPa, and not 300 |
+| 3 | Slatted rack | 70 | Pulp drains a quarter faster at the same pressure |
+| 4 | Extra crate | 60 | Last apples has three crates. Only the second market offers it |
+
+Spending doesn't reduce the day's total takings, and 310 or more makes you grand champion.
 
 ## What's proved
 The proofs run from a key or a tick, through the game and its round, to the report's figures. They stop short of the terminal, the timer and the drawing.

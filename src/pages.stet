@@ -13,11 +13,15 @@ import ./wheel { Energy }
 // This takes the place of the gauges, and of the grass above them.
 const notice = Area { column: 0, row: 14, width: paint.columns, height: 9 }
 
-const instructions: [(Str, Str); 6] = [
+// This hangs in the sky above the place where the customers will stand.
+const price_board = Area { column: 59, row: 2, width: 21, height: 7 }
+
+const instructions: [(Str, Str); 7] = [
   ("← → or F J", "Pedal with each foot in turn, as the marker reaches the green."),
   ("↓ ↑ or D K", "Change gear. The beat quickens with the wheel, until you shift."),
   ("Space", "Throw the belt between the grinder and the press."),
   ("Enter", "Load the press with fresh pulp, and throw out the old."),
+  ("Tab", "Send the front customer to the back of the line."),
   ("", "Fine pulp gives more juice, but drains slowly. Squeeze it too"),
   ("", "fast, and the cloth bursts. A tight press drips by itself."),
 ]
@@ -52,6 +56,18 @@ pub fn draw_instructions(edit frame: Frame) {
       if keys.is_empty() { tan } else { cream },
     )
   }
+
+  draw_prices(edit frame)
+}
+
+fn draw_prices(edit frame: Frame) {
+  left = price_board.column + 2
+  paint.panel(edit frame, price_board, "Coins", slate)
+  write(edit frame, left, price_board.row + 1, "Each cup       +{takings.cup_price}")
+  write(edit frame, left, price_board.row + 2, "Filled order   +{takings.tip}")
+  write(edit frame, left, price_board.row + 3, "Burst cloth    -{takings.cloth_cost}")
+  write(edit frame, left, price_board.row + 4, "Improve the mill", tan)
+  write(edit frame, left, price_board.row + 5, "at the market.", tan)
 }
 
 pub fn draw_briefing(edit frame: Frame, stage: Stage, owned: Upgrades) {

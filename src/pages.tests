@@ -95,6 +95,19 @@ test "grand champion and best in show are won apart, and can be won together" {
   expect shown.contains("Best in show") == is_best_in_show
 }
 
+test "the title screen explains Tab and the coins" {
+  shown = words_of((edit frame) => draw_instructions(edit frame))
+  for line in [
+    "Tab Send the front customer to the back",
+    "Each cup +2",
+    "Filled order +3",
+    "Burst cloth -5",
+    "at the market",
+  ] {
+    expect shown.contains(line)
+  }
+}
+
 test "a briefing gives the round's apples and goals" {
   shown = words_of((edit frame) => draw_briefing(edit frame, :noon, Upgrades {}))
   expect shown.contains("Round 2 of 3") and shown.contains("8 crates")

@@ -414,6 +414,8 @@ test "a round that's played by keys goes as the rules say, and its report is sho
   expect tester.state.reports == [Report.new(twin)]
 }
 
+fn left_part(line: Str, width: Size) -> List<Char> { copy line.pad_end(width).char_list()[..width] }
+
 test "each screen ends with its keys, and shows the stall until the round is over" {
   screen = each(Screen.all)
   var tester = Tester.at(screen)
@@ -425,7 +427,8 @@ test "each screen ends with its keys, and shows the stall until the round is ove
   for row in 1..=14 {
     is_score = row == 1 and screen is :playing | :paused
     is_notice = row == 14 and screen is :title | :briefing
-    expect (lines[row].trim_end() == stall.text().lines()[row].trim_end())
+    width = if screen is :title and 2 <= row <= 8 { 59 } else { 80 }  // The prices hang beyond it.
+    expect (left_part(lines[row], width) == left_part(stall.text().lines()[row], width))
       == (screen is not :report | :market | :results and not is_score and not is_notice)
   }
 }
