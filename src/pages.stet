@@ -21,9 +21,9 @@ const instructions: [(Str, Str); 7] = [
   ("↓ ↑ or D K", "Change gear. The beat quickens with the wheel, until you shift."),
   ("Space", "Throw the belt between the grinder and the press."),
   ("Enter", "Load the press with fresh pulp, and throw out the old."),
-  ("Tab", "Send the front customer to the back of the line."),
   ("", "Fine pulp gives more juice, but drains slowly. Squeeze it too"),
   ("", "fast, and the cloth bursts. A tight press drips by itself."),
+  ("Tab", "Send the front customer to the back of the line."),
 ]
 
 table story(stage: Stage) -> [Str; 2] {
