@@ -68,6 +68,18 @@ pub proof fn finer_pulp_drains_no_faster(
   require coarser.fineness <= finer.fineness and coarser.free == finer.free
 
   claim finer.flow(pressure, rack) <= coarser.flow(pressure, rack)
+
+  a_larger_divisor_gives_no_more(
+    finer.free * pressure * rack.speed / 4,
+    resistance(coarser.fineness),
+    resistance(finer.fineness),
+  )
+}
+
+proof fn a_larger_divisor_gives_no_more(amount: Int, smaller: Int, larger: Int) {
+  require amount >= 0 and 0 < smaller <= larger
+
+  claim amount / larger <= amount / smaller
 }
 
 // From a pressure that barely shows on the gauge, each step of grinding slows a fresh batch.
@@ -92,4 +104,12 @@ pub proof fn more_pressure_drains_no_slower(
 // Each rate is rounded down to the microliter, so they can miss by one.
 pub proof fn slats_drain_a_quarter_faster(pulp: Pulp, pressure: Pressure) {
   claim 0 <= pulp.flow(pressure, :slatted) - pulp.flow(pressure, :plain) * 5 / 4 <= 1
+
+  a_quarter_more_survives_division(pulp.free * pressure, resistance(pulp.fineness))
+}
+
+proof fn a_quarter_more_survives_division(amount: Int, divisor: Int) {
+  require amount >= 0 and divisor > 0
+
+  claim 0 <= amount * 5 / 4 / divisor - amount / divisor * 5 / 4 <= 1
 }

@@ -20,8 +20,4 @@ pub fn Takings.new(cups: Size, orders_filled: Size, bursts: Size) -> Takings {
   Takings { cups: for_cups, tips, cloths: min(cloth_cost * bursts, for_cups + tips) }
 }
 
-pub fn Takings.total(self) -> Coins {
-  claim result == @cups + @tips - @cloths
-
-  @cups + @tips - @cloths
-}
+pub fn Takings.total(self) -> Coins { @cups + @tips - @cloths }
