@@ -4,6 +4,7 @@ import ./player { Player }
 import ./press
 import ./report { Report }
 import ./round { Round, Stage }
+import ./upgrades { all_upgrades }
 
 table response(given: Advice, belt: mill.Machine) -> Action? {
   :load_or_grind or :load_first or :load_next | _      => :load_press
@@ -13,7 +14,7 @@ table response(given: Advice, belt: mill.Machine) -> Action? {
 }
 
 test "a beginner who does as they're told, once a second, wins a ribbon and bursts no cloth" {
-  var current = Round.new(each(Stage.all), 1)
+  var current = Round.new(each(Stage.all), 1, each(all_upgrades()))
   while not current.is_over() {
     pedals = current.mill.bike
     if pedals.phase >= bike.beat { current.act(:pedal(pedals.next_foot())) }

@@ -1,3 +1,4 @@
+import ./player { Player }
 import ./round { round_that_took }
 
 pub fn game_playing(current: Round) -> Game {
@@ -59,4 +60,86 @@ test "a round that's retried doesn't count" {
   game.retry()
   expect game.screen is :briefing and game.reports.is_empty()
   expect game.round.stage is :morning and game.round.elapsed == 0
+}
+
+// Sends the front customer back while someone behind them wants less.
+fn Game.play_round(edit self, player: Player) {
+  @proceed()
+  while @screen is :playing {
+    for action in player.actions(@round.mill) { @act(action) }
+    waiting = @round.line.waiting
+    if waiting.any(customer => customer.cups_wanted < waiting[0].cups_wanted) { @send_front_back() }
+    @tick()
+  }
+
+  @proceed()
+}
+
+test "grand champion can be won" {
+  var game = Game.new(each(1, 2, 3))
+  game.proceed()
+  game.play_round(Player { fineness: 55, dregs: 350 })
+  game.trade(:rack)
+  game.proceed()
+  game.play_round(Player { fineness: 30, dregs: 350 })
+  game.trade(:cloth)
+  game.trade(:crate)
+  game.proceed()
+  game.play_round(Player { fineness: 70, dregs: 200 })
+  expect game.screen is :results and game.best_total >= report.champion_total
+}
+
+type Fives = Int where 0 <= it <= 24
+type Step = finish_taking(Fives) | restart | retry_after_taking(Fives) | shop(Item)
+
+test "the purse agrees with a plain count of the coins, over any days" (steps: List<Step>) {
+  prices = [40, 70, 70, 60]
+  var game = briefed_game(), coins = 0, total = 0, best = 0, rounds = 0
+  var kept = List<Item>(), basket = List<Item>()
+  for step in steps {
+    if step is not :shop(_) and game.screen is :market | :results {
+      game.proceed()
+      kept += basket
+      basket.clear()
+      if rounds == 3 {
+        (coins, total, rounds) = (0, 0, 0)
+        kept.clear()
+      }
+    }
+
+    match step {
+      :finish_taking(fives) => {
+        play_round_taking(edit game, 5 * fives)
+        game.proceed()
+        coins += 5 * fives
+        total += 5 * fives
+        rounds += 1
+        if rounds == 3 { best = max(best, total) }
+      }
+      :restart => {
+        game.proceed()
+        game.pause()
+        game.retry()
+      }
+      :retry_after_taking(fives) => {
+        play_round_taking(edit game, 5 * fives)
+        game.retry()
+      }
+      :shop(item) => {
+        game.trade(item)
+        is_on_sale =
+          game.screen is :market and not kept.has(item) and (item is not :crate or rounds == 2)
+        if is_on_sale and basket.find(item) is some(at) {
+          coins += prices[Int(basket.remove(at))]
+        } else if is_on_sale and coins >= prices[Int(item)] {
+          coins -= prices[Int(item)]
+          basket.push(item)
+        }
+      }
+    }
+
+    expect game.purse() == coins and game.best_total == best and game.reports.size == rounds
+    expect Item.all.all(item => game.owned.has(item) == (kept + basket).has(item))
+    expect Item.all.all(item => game.round.upgrades.has(item) == kept.has(item))
+  }
 }

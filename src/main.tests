@@ -37,6 +37,18 @@ test "an overdue stroke shows with no color, with 16 colors and with 256" {
   expect main() == 0 and last_screen().contains("← ············▒▒▒▒▒▒▒▒! →")
 }
 
+test "with no color, Tab changes who's described, and the market can be read" {
+  run_as_written()
+  set_time_limit(120s)
+  Env.vars["NO_COLOR"] = "1"
+  Stdin.after(1s, "\rf")
+  Stdin.after(7500ms, "\t")
+  (keys, at, shown) = each(("", 7600ms, "leaves in 45 s"), ("n1", 125s, "You need 40 more coins."))
+  Stdin.after(at, keys)
+  Stdin.after(at + 100ms, "q")
+  expect main() == 0 and last_screen().contains(shown)
+}
+
 test "Ctrl-C isn't a success" {
   run_as_written()
   Stdin.after(1s, "\x03")

@@ -144,12 +144,13 @@ test "the beat moves on once in a tick, at the wheel's speed" {
 }
 
 // Shifts up whenever the pedals spin too fast, and loads each batch before it's ground out.
-fn work_in_a_minute(is_due: fn(Mill, Int) -> Bool) -> Int {
-  var mill = Mill.new(9)
+fn work_in_a_minute(owned: Upgrades, is_due: fn(Mill, Int) -> Bool) -> Int {
+  var mill = Mill.new(18, owned)
+  ticks_to_grind = if owned.has_blades { 100 } else { 200 }
   for tick in 1..=60 * ticks.per_second {
     if is_due(mill, tick) { mill.act(:pedal(mill.bike.next_foot())) }
     if mill.bike.cadence(mill.wheel.rpm()) > bike.best_cadence { mill.act(:shift_up) }
-    if tick % 200 == 0 { mill.act(:load_press) }
+    if tick % ticks_to_grind == 0 { mill.act(:load_press) }
     mill.tick()
   }
 
@@ -158,8 +159,9 @@ fn work_in_a_minute(is_due: fn(Mill, Int) -> Bool) -> Int {
 
 test "mashing at any steady rate from 5 keys a second does under half the work of the rhythm" {
   interval = each(1..=5)
-  mashing = work_in_a_minute((_, tick) => tick % interval == 0)
-  expect 0 < 2 * mashing < work_in_a_minute((mill, _) => mill.bike.phase >= bike.beat - 100)
+  owned = Upgrades { has_blades: each(false, true) }
+  mashing = work_in_a_minute(owned, (_, tick) => tick % interval == 0)
+  expect 0 < 2 * mashing < work_in_a_minute(owned, (mill, _) => mill.bike.phase >= bike.beat - 100)
 }
 
 // How much has been put to work, put into spent pulp and lost to idling since `start`.

@@ -98,8 +98,11 @@ test "each bad habit shows in its own line of the report" {
   expect rash.bursts > 0 and rash.juice.spilled > 1000
 }
 
-test "the accounts add up, whatever is done in the middle of a round" (moves: List<(Action, u8)>) {
-  var played = Player { fineness: 30 }.play(:morning, ticks: 600)
+test "the accounts add up, whatever is done in the middle of a round" (
+  owns: Upgrades,
+  moves: List<(Action, u8)>,
+) {
+  var played = Player { fineness: 30, owns }.play(:morning, ticks: 600)
   for (action, wait) in moves {
     played.act(action)
     for _ in 0..wait { played.tick() }
@@ -144,4 +147,48 @@ test "the orders filled agree with a plain book of who got each cup" {
   expect report.juice.stored < 250 or front_of_line(stage, owed, round.length - 1) is none
   expect report.cups == cups and report.customers == owed.size
   expect report.satisfied == owed.count(left => left == 0)
+}
+
+data Buyer { wants: Int, leaves_at: Int }
+
+test "the line and the takings agree with a plain queue, whatever is bought and whenever Tab comes" (
+  owns: Upgrades,
+  seed: u64,
+  tab_gap: u8,
+  is_rash: Bool,
+) {
+  stage = each(Stage.all)
+  player = Player { fineness: 50, owns, watches_pressure: not is_rash }
+  var played = Round.new(stage, seed, owns), orders = orders_for(stage, seed)
+  var queue = List<Buyer>(), cups = 0, coins = 0
+  for tick in 0..round.length {
+    if tick % (Int(tab_gap) + 1) == 0 {
+      played.send_front_back()
+      if queue.size >= 2 { queue = queue[1..] + [queue[0]] }
+    }
+
+    for action in player.actions(played.mill) { played.act(action) }
+    played.tick()
+    queue.retain(buyer => buyer.leaves_at > tick)
+    if tick % (25 * stage.gap) == 0 {
+      queue.push(Buyer { wants: orders.remove(0), leaves_at: tick + 25 * stage.patience })
+    }
+
+    while played.mill.served > 250 * cups {
+      cups += 1
+      queue[0].wants -= 1
+      coins += if queue[0].wants == 0 { 5 } else { 2 }
+      queue.retain(buyer => buyer.wants > 0)
+    }
+
+    expect played.line.waiting.map(customer => Buyer {
+      wants: customer.cups_wanted,
+      leaves_at: tick + customer.patience,
+    }) == queue
+
+    expect played.takings().total() == max(coins - 5 * played.mill.press.bursts, 0)
+  }
+
+  expect Report.new(played).takings().total() == played.takings().total()
+  expect played.mill.jug < 250 or queue.is_empty()
 }

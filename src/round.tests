@@ -1,6 +1,7 @@
 import ./line { Line, Order, line_wanting }
 import ./mill { mill_used_up, mill_with_juice }
 import ./player { Player }
+import ./upgrades { all_upgrades }
 
 fn cups(stage: Stage, player: Player) -> Int { player.play(stage).line.cups_served }
 
@@ -117,4 +118,16 @@ test "mashing the keys, or never changing gear, costs cups" {
   good = Player { fineness: 20, dregs: 600 }
   expect cups(:noon, good) >= cups(:noon, Player { ..good, stroke_at: 300 }) + 10
   expect cups(:noon, good) > cups(:noon, Player { ..good, changes_gear: false })
+}
+
+test "whatever is bought, a rash squeeze bursts the cloth, and keeping out of the red never does" {
+  careful = Player { fineness: 60, owns: each(all_upgrades()) }
+  expect careful.play(:evening).mill.press.bursts == 0
+  expect Player { ..careful, watches_pressure: false }.play(:evening).mill.press.bursts > 0
+}
+
+test "whatever is bought, mashing serves fewer cups at noon" {
+  good = Player { fineness: 40, dregs: 900, owns: each(all_upgrades()) }
+  masher = Player { ..good, fineness: each(0, 40), dregs: 500, stroke_at: 300, changes_gear: false }
+  expect cups(:noon, good) > cups(:noon, masher)
 }
