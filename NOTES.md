@@ -1,7 +1,7 @@
 # Notes
 
 ## Open questions about the spec
-None.
+- Does rule 5 ask that mashing always serve fewer cups? With the blades and the cloth or the rack, but no extra crate, Last apples runs out of apples before it runs out of effort, and the best hurried strokes that a search found tie the best rhythm at 19 or 20 cups. They still put less into the wheel and waste more, so I took the rule to hold, and kept the ticket's numbers.
 
 ## Rules that must always hold
 1. The machines use only energy that I pedaled into the wheel, and only the one with the belt gets any.

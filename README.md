@@ -35,7 +35,7 @@ The market follows the first and second reports. What you buy lasts the day, and
 Spending doesn't reduce the day's total takings, and 310 or more makes you grand champion.
 
 ## What's proved
-The proofs run from a key or a tick, through the game and its round, to the report's figures. They stop short of the terminal, the timer and the drawing.
+The proofs run from a key or a tick, through the game and its round, to the report's figures and the purse. They hold whatever you've bought, and stop short of the terminal, the timer and the drawing.
 
 **Energy**
 - The effort that you've pedaled always equals what's in the wheel, put to work and wasted.
@@ -62,17 +62,29 @@ The proofs run from a key or a tick, through the game and its round, to the repo
 - No round ends with a full cup in the jug while someone in line wants one. The last pouring serves as many cups as the jug holds or the line wants, from the front, and does nothing else to the mill.
 - Each of its figures is the round's own, and its juice and its effort add up to their totals, before effort is rounded for the screen. The day's results keep those same reports.
 
+**The line**
+- No key adds, drops or changes a customer in a round that goes on, and only Tab moves one. Sending back puts the front customer last and leaves the rest in order. It does nothing with fewer than two in line, or outside play.
+
+**The coins**
+- A round takes 2 coins for each cup and 3 for each filled order, less 5 for each burst, and never less than nothing. Its report gives the same takings as the round had at closing.
+- The purse always equals the takings of today's rounds that you've moved on from, less the price of what you own, and is never below zero. Each round is counted once, and retrying changes neither the purse nor what you own.
+- The market follows just the first two reports. It sells an item just when it's on offer and you can afford it, and otherwise works out how many coins you lack for one that's on offer. It takes back only what you bought in that visit. A new day starts with no coins and nothing bought.
+- A round's mill has just the blades, cloth, rack and crates that you own, even after a burst. Sharp blades reach each fineness with half the work, and the rack's rate of flow is a quarter higher, to the microliter in a tick.
+- The best total changes only as a day's results open, to the larger of itself and that day's takings.
+
 ## What's only tested
 - That each key does what the table says, on every screen, and that the view passes on each key and tick just once. One test plays a whole round by keys.
 - That the gauges, the beat's marker and the report show their figures, that the marker is `!` just when a stroke would be too late, and all else that's drawn.
-- That mashing does less work over a minute, serves fewer cups at noon, and wins no blue ribbon.
+- That mashing does less work over a minute, serves fewer cups at noon whatever you've bought, and wins no blue ribbon with nothing bought.
 - That changing gear pays, and that flicking between gears gives no more power than the best of them.
 - That the machine with the belt does take the wheel's energy, and how fine a grind or how tight a press that buys.
 - Which speeds burst the cloth, how much a burst spills, which grind suits each round, and that every blue ribbon can be won.
 - Which kind of waste each other loss of effort counts as, when customers come and go, and which ribbon is won.
 - That following the advice wins a ribbon and bursts no cloth.
+- That each cloth is strained from just the pressure that's given for it, and that sharp blades draw at the usual rate.
+- Which total makes a grand champion, and that it can be reached.
 
 Overflow and indexes that the compiler can't rule out are checked at run time, and the proofs say nothing of a call that fails such a check.
 
 ## The code
-src/mill.stet joins the bike, wheel, grinder and press, each of which has its own module. src/round.stet adds the customers and the clock, and src/game.stet makes a day of three rounds. src/view.stet maps the keys and chooses what to draw.
+src/mill.stet joins the bike, wheel, grinder and press, each of which has its own module. src/round.stet adds the customers and the clock, and src/game.stet makes a day of three rounds, with its purse and its market. src/takings.stet has what a round pays, and src/upgrades.stet what the market sells. src/view.stet maps the keys and chooses what to draw.
