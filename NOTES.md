@@ -1,20 +1,22 @@
 # Notes
 
 ## Open questions about the spec
-- Does rule 5 ask that mashing always serve fewer cups? With the blades and the cloth or the rack, but no extra crate, Last apples runs out of apples before it runs out of effort, and the best hurried strokes that a search found tie the best rhythm at 19 or 20 cups. They still put less into the wheel and waste more, so I took the rule to hold, and kept the ticket's numbers.
+None.
 
 ## Rules that must always hold
 1. The machines use only energy that I pedaled into the wheel, and only the one with the belt gets any.
 2. Juice served, stored, spilled and left in the pulp always equals what the apples held.
 3. Juice flows only under pressure, and more pressure never slows it. Finer pulp has more juice to give, but drains more slowly.
 4. The cloth bursts if I squeeze too fast, and never while I keep the pressure out of the red.
-5. Only alternating the two keys turns the wheel, and mashing them is worse than keeping the rhythm.
+5. Only alternating the two keys turns the wheel, and mashing them is worse than keeping the rhythm: it puts less into the wheel and wastes more. The owner has settled that it may tie on cups when the apples run out first.
 6. The report says what really happened: every cup it counts is a full one that a customer got, and its juice and effort add up.
 7. The press gains pressure only from energy that it took from the wheel, whether or not its pulp is spent.
 8. No round ends with a full cup in the jug while someone in line wants one.
 9. My purse always equals the takings of today's rounds that I've moved on from, less the price of what I own, and is never below zero.
 10. Tab never adds, drops or changes a customer.
 11. Whatever I buy, rules 1 to 8 still hold.
+12. Closing early never gives me energy or juice that I hadn't made by then.
+13. Being able to close early changes nothing in a round that I don't close early.
 
 ## Other rules
 - A batch is one crate, which holds 3,000 ml. Grinding frees from 40% to 90% of that. It can't be loaded until it's crushed, and loading it starts the next crate.
@@ -23,17 +25,19 @@
 - Pressure also falls slowly as the pulp settles, and the cloth recovers once it's out of the red.
 - The pressure gauge rounds up, so its bar enters the red zone as soon as the cloth is being strained.
 - A burst spills half of the juice that the batch could still give. The batch stays in the press, which is out of use for five seconds.
-- The jug holds eight cups, and overflows. Cups are poured automatically, one every 0.4 seconds, for the customer at the front. When time runs out, every full cup in the jug is poured at once for those still in line, from the front, and counts like any other. Nothing else happens after closing.
+- The jug holds eight cups, and overflows. Cups are poured automatically, one every 0.4 seconds, for the customer at the front. When time runs out or I close early, every full cup in the jug is poured at once for those still in line, from the front, and counts like any other. Nothing else happens after closing.
 - Customers order one to three cups, and leave when their patience runs out. Cups from an unfinished order still count.
-- A round starts at the first stroke and always runs its full time. Only my purse and what I own carry over. A try that's restarted or retried doesn't count and earns nothing. I keep what I bought, and the market doesn't reopen.
+- A round starts at the first stroke, and runs its full time unless I pause and press C. Only my purse and what I own carry over. A try that's restarted or retried doesn't count and earns nothing. I keep what I bought, and the market doesn't reopen.
+- Closing early takes no time: the machines don't run on, a strained cloth doesn't burst, and nobody arrives or gives up. "Orders filled" is out of those who had come. There's no fee or bonus, and the round counts like any other.
+- The report of a round that I closed early is headed with the time that the clock showed, which is rounded up, so it's never 0:00. Any other says "time's up!".
 - A batch is spent when it can give less than 50 ml, going by the press's "Can give" figure at the moment that the screw is driven. The press works on it as on any other, but the report puts that energy under "Spent pulp". An empty press, or one whose cloth is being replaced, counts as "Idle machine".
-- With no apples left, the coach says to coax out the final drops only until the batch is spent. From 49 ml down to 1 it says that the pulp is spent. Warnings come first.
+- With no apples left, the coach says to coax out the final drops only until the batch is spent. From 49 ml down to 1 it says that the pulp is spent, and at 0 that there's no more juice. Both of those lines then add "P, then C, closes early.", which it never says while there are apples. Warnings come first.
 - Wasted effort is what goes into mistimed strokes, pedals that spin too fast to push, friction, a machine with nothing to do, and spent pulp. Pressure that's lost in a burst counts as work. Energy that's still in the wheel at closing is listed apart.
 - The report gives uncrushed apples a line of their own, so that its juice covers every apple delivered for the round.
 - With nothing bought, mashing may win a red ribbon in the slow rounds, but never a blue. Ribbons keep their goals whatever I buy.
 - The report rounds each figure for effort to 0.1 kJ, so its lines may miss the total by a little.
 - The game stands still while the window is too small.
-- Alt with a key counts as Esc and then that key, so Alt-R restarts a round that's being played.
+- Alt with a key counts as Esc and then that key, so Alt-R restarts a round that's being played, and Alt-C closes it early.
 - On every terminal, the beat's marker is `!` just when a stroke with the other foot would be too late, and otherwise a solid block. It also turns amber, but only with 256 colors.
 - Tab sends the front customer to the back, with their patience and remaining order unchanged. It does nothing with fewer than two in line, or while the game is paused.
 - While anyone waits, the screen says what the front customer wants and when they'll leave, with the seconds rounded up.
