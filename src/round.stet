@@ -33,25 +33,30 @@ pub type Round {
   pub readonly mill: Mill,
   pub readonly line: Line,
   pub readonly elapsed: Size = 0,
+  pub readonly is_closed_early: Bool = false,
 }
   // Every cup that a customer gets is a full one, and none is poured for nobody.
   claim @mill.served == @line.cups_served * cup
   // No round ends with a full cup in the jug while someone in line wants one.
-  claim if @elapsed >= length { @mill.jug < cup or @line.waiting.is_empty() }
+  claim if not @is_open() { @mill.jug < cup or @line.waiting.is_empty() }
   claim @mill.crates_delivered == @stage.crates_with(@upgrades)
   // The mill has just what was bought for it, all through the round.
   claim @mill.is_fitted_with(@upgrades)
   claim every method { @stage == old @stage and @upgrades == old @upgrades }
   claim every method except [tick] { @elapsed == old @elapsed }
-  claim every method except [tick, send_front_back] { identical(@line, old @line) }
+  claim every method except [close_early] { @is_closed_early == old @is_closed_early }
+  claim every method except [tick, send_front_back, close_early] { identical(@line, old @line) }
   claim every method except [act] { is_unpedaled(old @mill, @mill) }
   claim every method except [tick] {
     is_unworked(old @mill, @mill) and is_unpressed(old @mill, @mill)
   }
 
+pub spec fn Round.is_open(self) -> Bool { @elapsed < length and not @is_closed_early }
+
 // Nothing has happened yet.
 pub spec fn Round.is_fresh(self) -> Bool {
   @elapsed == 0
+    and not @is_closed_early
     and @line.arrivals == 0
     and @mill == Mill.new(@stage.crates_with(@upgrades), @upgrades)
 }
@@ -67,7 +72,7 @@ pub fn Round.new(stage: Stage, seed: u64, owned: Upgrades = Upgrades {}) -> Roun
   }
 }
 
-pub fn Round.is_over(self) -> Bool { @elapsed >= length }
+pub fn Round.is_over(self) -> Bool { @is_closed_early or @elapsed >= length }
 
 pub fn Round.seconds_left(self) -> Int { ticks.to_seconds(length - @elapsed) }
 
@@ -76,7 +81,7 @@ pub fn Round.takings(self) -> Takings {
 }
 
 pub fn Round.act(edit self, action: Action) {
-  claim if old @elapsed < length {
+  claim if (old self).is_open() {
     is_pedaled_by(old @mill, @mill, action)
   } else {
     @mill == old @mill
@@ -87,26 +92,22 @@ pub fn Round.act(edit self, action: Action) {
 
 pub fn Round.send_front_back(edit self) {
   claim @mill == old @mill
-  claim if @elapsed < length {
-    is_front_sent_back(old @line, @line)
-  } else {
-    identical(@line, old @line)
-  }
+  claim if @is_open() { is_front_sent_back(old @line, @line) } else { identical(@line, old @line) }
 
   if not @is_over() { @line.send_front_back() }
 }
 
 pub fn Round.tick(edit self) {
   claim is_paid_for(old @mill, @mill)
-  claim if old @elapsed < length { is_pressed_once(old @mill, @mill) } else { @mill == old @mill }
-  claim @elapsed == old @elapsed + (if old @elapsed < length { 1 } else { 0 })
+  claim if (old self).is_open() { is_pressed_once(old @mill, @mill) } else { @mill == old @mill }
+  claim @elapsed == old @elapsed + (if (old self).is_open() { 1 } else { 0 })
 
   // An order is only counted as a cup is handed over, and until closing that's one at a time.
   claim 0 <= @line.satisfied - old @line.satisfied <= @line.cups_served - old @line.cups_served
   claim if old @elapsed != length - 1 { @line.cups_served <= old @line.cups_served + 1 }
 
   // Nobody is kept waiting past a pouring while the jug holds a cup.
-  claim if old @elapsed < length and old @elapsed % pouring_interval == 0 {
+  claim if (old self).is_open() and old @elapsed % pouring_interval == 0 {
     @line.cups_served > old @line.cups_served or @line.waiting.is_empty() or @mill.jug < cup
   }
 
@@ -122,6 +123,27 @@ pub fn Round.tick(edit self) {
 
   @elapsed += 1
   if @elapsed == length { serve_last_cups(edit @mill, edit @line) }
+}
+
+pub fn Round.close_early(edit self) {
+  claim if (old self).is_open() {
+    @is_closed_early and is_closed_as_it_stood(old self, self)
+  } else {
+    identical(self, old self)
+  }
+
+  if @is_over() { return }
+  serve_last_cups(edit @mill, edit @line)
+  @is_closed_early = true
+}
+
+// No time passed. The line got what cups it could from the jug, and nothing else happened.
+pub spec fn is_closed_as_it_stood(was: Round, now: Round) -> Bool {
+  now.elapsed == was.elapsed
+    and now.line.cups_served - was.line.cups_served
+      == min(was.mill.jug / cup, was.line.cups_wanted())
+    and is_served_in_turn(was.line, now.line)
+    and is_only_poured(was.mill, now.mill)
 }
 
 // Returns false if nobody is waiting, or the jug doesn't hold a full cup.

@@ -1,4 +1,4 @@
-import ./line { Line, Order, line_wanting }
+import ./line { Line, Order, line_wanting, line_with }
 import ./mill { mill_used_up, mill_with_juice }
 import ./player { Player }
 import ./upgrades { all_upgrades }
@@ -41,6 +41,35 @@ test "a round lasts two minutes, and then nothing changes" {
   expect waiting.size >= 2 and round.line.waiting == waiting
 }
 
+test "a round that's closed early is over, with its clock stopped, and then nothing changes" {
+  var round = Player { fineness: 50 }.play(:noon, ticks: 1000)
+  round.close_early()
+  expect round.is_over() and round.seconds_left() == 80
+
+  at_closing = round.mill
+  waiting = round.line.waiting
+  round.act(:throw_belt)
+  round.send_front_back()
+  round.tick()
+  round.close_early()
+  expect round.mill == at_closing and round.elapsed == 1000
+  expect waiting.size >= 2 and round.line.waiting == waiting
+}
+
+test "a round that has run its full time can't be closed early" {
+  var round = Player { fineness: 50 }.play(:noon)
+  round.close_early()
+  expect not round.is_closed_early
+}
+
+test "closing early serves a customer who's about to give up, and lets nobody else come" {
+  // On the next tick, one would leave and another arrive.
+  var round = Round { ..round_with(line_with([(2, 1), (3, 1)]), 800), elapsed: 150 }
+  round.close_early()
+  expect round.line.arrivals == 2 and round.line.satisfied == 1 and round.mill.jug == 50
+  expect round.line.waiting.map(customer => (customer.cups_wanted, customer.patience)) == [(2, 1)]
+}
+
 data Closing { cups: Int, orders_filled: Int, jug: Int, still_wanted: List<Order> }
 
 fn closing(jug: Size, orders: [Order]) -> Closing {
@@ -51,7 +80,8 @@ fn closing(jug: Size, orders: [Order]) -> Closing {
     elapsed: length - 1,
   }
 
-  round.tick()
+  // The last cups are the same whether time runs out or the stall is closed early.
+  if each(false, true) { round.close_early() } else { round.tick() }
   Closing {
     cups: round.line.cups_served,
     orders_filled: round.line.satisfied,
