@@ -46,8 +46,7 @@ pub fn draw_score(edit frame: Frame, current: Round) {
   write(edit frame, 26, 0, next_goal(current), gray)
   write(edit frame, 48, 0, "Jug {milliliters(current.mill.jug)}")
   write(edit frame, 63, 0, "In line {current.line.waiting.size}")
-  clock = "{seconds / 60}:{(seconds % 60).zero_pad(2)}"
-  write(edit frame, 75, 0, clock, if seconds <= 15 { red } else { cream })
+  write(edit frame, 75, 0, paint.clock(seconds), if seconds <= 15 { red } else { cream })
 
   // The second line takes the place of the stall's bunting.
   write(edit frame, 0, 1, " ".repeat(paint.columns))

@@ -94,7 +94,7 @@ pub fn draw_briefing(edit frame: Frame, stage: Stage, owned: Upgrades) {
 }
 
 pub fn draw_report(edit frame: Frame, outcome: Report) {
-  write_centered(edit frame, 1, "{outcome.stage.title}: time's up!", amber)
+  write_centered(edit frame, 1, "{outcome.stage.title}: {ending(outcome)}", amber)
   write_centered(edit frame, 2, ribbon_name(outcome.ribbon()), ribbon_color(outcome.ribbon()))
 
   headlines: [(Str, Text); 5] = [
@@ -111,6 +111,11 @@ pub fn draw_report(edit frame: Frame, outcome: Report) {
   write_centered(edit frame, 10, takings_sum(outcome.takings()), amber)
   draw_juice(edit frame, outcome.juice)
   draw_effort(edit frame, outcome.effort)
+}
+
+fn ending(outcome: Report) -> Text {
+  seconds = outcome.seconds_left else return "time's up!"
+  "closed with {paint.clock(seconds)} left"
 }
 
 fn takings_sum(earned: Takings) -> Text {

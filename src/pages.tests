@@ -53,6 +53,19 @@ test "the report puts each number beside its own label" {
   }
 }
 
+fn heading(seconds_left: Int?) -> Text {
+  var frame = paint.blank_screen()
+  draw_report(edit frame, Report { ..sample, stage: :evening, seconds_left })
+  frame.text().lines()[1].trim()
+}
+
+test heading {
+  none => "Last apples: time's up!"
+  1    => "Last apples: closed with 0:01 left"
+  37   => "Last apples: closed with 0:37 left"
+  120  => "Last apples: closed with 2:00 left"
+}
+
 test "the report gives the coins for cups, tips and cloths, and the takings" {
   (outcome, line) = each(
     (

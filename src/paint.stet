@@ -58,6 +58,8 @@ pub fn milliliters(juice: Juice) -> Text { "{juice.with_commas()} ml" }
 
 pub fn coins(amount: Coins) -> Text { amount.with_noun("coin", "coins") }
 
+pub fn clock(seconds: Int) -> Text { "{seconds / 60}:{(seconds % 60).zero_pad(2)}" }
+
 expect bar(0, 8, 4) == "····"
 expect bar(3, 8, 4) == "█▌··"
 expect bar(9, 8, 4) == "████"

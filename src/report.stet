@@ -48,6 +48,8 @@ pub fn EffortAccount.total(self) -> Energy { @worked + @in_wheel + @wasted.total
 
 pub data Report {
   stage: Stage,
+  // What the clock showed, if the stall was closed early.
+  seconds_left: Int? = none,
   cups: Size,
   customers: Size,
   satisfied: Size,
@@ -72,6 +74,12 @@ pub fn Report.new(played: Round) -> Report {
       == crate_juice
         * (if crates > 0 and work >= blades.crushing_work { crates - 1 } else { crates })
 
+  // Only a round that was closed early has time left, and that's the clock's, rounded up.
+  claim (result.seconds_left is not none) == played.is_closed_early
+  claim if result.seconds_left is some(seconds) {
+    0 < seconds and 0 <= 25 * seconds - (25 * 120 - played.elapsed) < 25
+  }
+
   // It pays just the takings that the round showed.
   claim identical(result.takings(), played.takings())
 
@@ -82,6 +90,7 @@ pub fn Report.new(played: Round) -> Report {
   in_grinder = if played.mill.grinder.fineness() is none { 0 } else { crate_juice }
   Report {
     stage: played.stage,
+    seconds_left: if played.is_closed_early { played.seconds_left() } else { none },
     cups: played.line.cups_served,
     customers: played.line.arrivals,
     satisfied: played.line.satisfied,

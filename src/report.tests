@@ -51,6 +51,47 @@ test "a cup that's a milliliter short at closing stays in the jug" {
   expect (report.cups, report.juice.stored) == (19, 249) and report.ribbon() == :red
 }
 
+fn seconds_left_on_closing_after(ticks: Int) -> Int? {
+  var played = Player { fineness: 50 }.play(:morning, ticks)
+  played.close_early()
+  Report.new(played).seconds_left
+}
+
+test seconds_left_on_closing_after {
+  0    => 120
+  24   => 120
+  25   => 119
+  2999 => 1
+  3000 => none
+}
+
+test "closing early at any moment only moves full cups from the jug to those who wait" (
+  owns: Upgrades,
+  is_rash: Bool,
+) {
+  player = Player { fineness: 20, owns, watches_pressure: not is_rash }
+  var played = Round.new(each(Stage.all), 1, owns)
+  while not played.is_over() {
+    var closed = copy played
+    closed.close_early()
+
+    was = Report.new(played)
+    var expected = Report { ..was, seconds_left: played.seconds_left() }
+    for customer in played.line.waiting {
+      cups = min(customer.cups_wanted, expected.juice.stored / 250)
+      expected.cups += cups
+      expected.juice.served += 250 * cups
+      expected.juice.stored -= 250 * cups
+      if cups == customer.cups_wanted { expected.satisfied += 1 }
+    }
+
+    expect Report.new(closed) == expected
+
+    for action in player.actions(played.mill) { played.act(action) }
+    played.tick()
+  }
+}
+
 test "every blue ribbon can be won" {
   (stage, player) = each(
     (Stage.morning, Player { fineness: 55, dregs: 350 }),

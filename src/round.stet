@@ -39,6 +39,7 @@ pub type Round {
   claim @mill.served == @line.cups_served * cup
   // No round ends with a full cup in the jug while someone in line wants one.
   claim if not @is_open() { @mill.jug < cup or @line.waiting.is_empty() }
+  claim if @is_closed_early { @elapsed < length }
   claim @mill.crates_delivered == @stage.crates_with(@upgrades)
   // The mill has just what was bought for it, all through the round.
   claim @mill.is_fitted_with(@upgrades)
