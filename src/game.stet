@@ -5,7 +5,7 @@ import ./mill {
   Action, is_paid_for, is_pedaled_by, is_pressed_once, is_unpedaled, is_unpressed, is_unworked,
 }
 import ./report { Report, coins_earned, total_takings }
-import ./round { Round, Stage }
+import ./round { Round, Stage, is_closed_as_it_stood }
 import ./takings { Coins }
 import ./upgrades { Item, Upgrades }
 import ./takings { Coins }
@@ -32,11 +32,13 @@ pub type Game {
   // Each of today's rounds is counted once, when the player moves on from it.
   claim @reports.size == Int(@round.stage) + (if @screen is :market | :results { 1 } else { 0 })
   claim if @screen is :market { @round.stage is not :evening }
+  // Play stops just when the round is over, so no report is of a round that's still open.
+  claim (@screen is :report | :market | :results) == not @round.is_open()
   // A round is played with just what the player owns.
   claim @screen is :market or @round.upgrades == @owned
   claim every method except [proceed, trade] { @owned == old @owned }
   // Moving between screens leaves the round alone, or starts one from nothing.
-  claim every method except [act, send_front_back, tick] {
+  claim every method except [act, send_front_back, tick, close_early] {
     identical(@round, old @round) or @round.is_fresh()
   }
   claim every method except [proceed] {
@@ -91,6 +93,24 @@ pub fn Game.tick(edit self) {
 
 pub fn Game.pause(edit self) {
   if @screen is :playing { @screen = :paused }
+}
+
+pub fn Game.close_early(edit self) {
+  claim identical(self, Game { ..old self, screen: @screen, round: @round })
+  claim if old @screen is :paused {
+    @screen is :report and @round.is_closed_early and is_closed_as_it_stood(old @round, @round)
+  } else {
+    identical(self, old self)
+  }
+
+  // It gives no energy or juice that hadn't been made, and takes no cup or tip away.
+  claim @round.mill.wheel == old @round.mill.wheel
+  claim @round.mill.jug + @round.mill.served == old @round.mill.jug + old @round.mill.served
+  claim @round.takings().total() >= (old @round).takings().total()
+
+  if @screen is not :paused { return }
+  @round.close_early()
+  @screen = :report
 }
 
 // Leaves a screen that's waiting for the player.

@@ -24,6 +24,13 @@ pub fn play_round_taking(edit game: Game, coins: Size) {
   game.tick()
 }
 
+// Goes from a briefing to the middle of this round.
+pub fn skip_to(edit game: Game, take current: Round) {
+  expect game.screen is :briefing and game.round.stage == current.stage
+  game.proceed()
+  game.round = current
+}
+
 test "a day has three rounds and their results, and then starts afresh" {
   var game = briefed_game()
   for stage in Stage.all {
@@ -90,7 +97,15 @@ test "grand champion can be won" {
 }
 
 type Fives = Int where 0 <= it <= 24
-type Step = finish_taking(Fives) | restart | retry_after_taking(Fives) | shop(Item)
+type Step = finish_taking(Fives, Ending) | restart | retry_after_taking(Fives, Ending) | shop(Item)
+type Ending = full_time | closed_early
+
+fn Game.play_until(edit self, ending: Ending, coins: Size) {
+  if ending is :full_time { return play_round_taking(edit self, coins) }
+  skip_to(edit self, round_that_took(@round, coins, elapsed: 1000))
+  @pause()
+  @close_early()
+}
 
 test "the purse agrees with a plain count of the coins, over any days" (steps: List<Step>) {
   prices = [40, 70, 70, 60]
@@ -108,8 +123,8 @@ test "the purse agrees with a plain count of the coins, over any days" (steps: L
     }
 
     match step {
-      :finish_taking(fives) => {
-        play_round_taking(edit game, 5 * fives)
+      :finish_taking(fives, ending) => {
+        game.play_until(ending, 5 * fives)
         game.proceed()
         coins += 5 * fives
         total += 5 * fives
@@ -121,8 +136,8 @@ test "the purse agrees with a plain count of the coins, over any days" (steps: L
         game.pause()
         game.retry()
       }
-      :retry_after_taking(fives) => {
-        play_round_taking(edit game, 5 * fives)
+      :retry_after_taking(fives, ending) => {
+        game.play_until(ending, 5 * fives)
         game.retry()
       }
       :shop(item) => {

@@ -10,19 +10,21 @@ pub fn round_with(line: Line, jug: Size) -> Round {
   Round { stage: :morning, mill: mill_with_juice(3, jug), line, elapsed: 1 }
 }
 
-// Skips to the last tick of a fresh round, which has taken this much.
-pub fn round_that_took(fresh: Round, coins: Size) -> Round {
+// Skips to a later tick of a fresh round, which has taken this much.
+pub fn round_that_took(fresh: Round, coins: Size, elapsed: Size = length - 1) -> Round {
   var line = line_wanting(List.filled(coins / 5, Order(1)) + [3])
   for _ in 0..coins / 5 + coins % 5 / 2 { line.serve() }
-  played = Round {
-    ..fresh,
-    mill: mill_used_up(fresh.mill, line.cups_served * cup),
-    line,
-    elapsed: length - 1,
-  }
+  played = Round { ..fresh, mill: mill_used_up(fresh.mill, line.cups_served * cup), line, elapsed }
 
   expect played.takings().total() == coins
   played
+}
+
+// Last apples with 0:37 left. Of its 12 customers, 7 have had two cups each.
+pub fn last_apples_after_14_cups(machines: Mill) -> Round {
+  var line = line_wanting(List.filled(12, Order(2)))
+  for _ in 0..14 { line.serve() }
+  Round { stage: :evening, mill: machines, line, elapsed: 83 * ticks.per_second }
 }
 
 test "a round lasts two minutes, and then nothing changes" {

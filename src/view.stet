@@ -9,6 +9,7 @@ import ./mill { Action, is_pedaled_by, is_unpedaled, is_unworked }
 import ./pages
 import ./paint
 import ./report { Report }
+import ./round { is_closed_as_it_stood }
 import ./scene
 import ./ticks
 import ./upgrades { Item }
@@ -27,7 +28,7 @@ table key_help(screen: Screen) -> Str {
   :title    => "Enter begin   Q quit"
   :briefing => "←→ pedal to start   Q quit"
   :playing  => "←→ pedal   ↑↓ gear   Space belt   Enter load   Tab to back   P pause   Q quit"
-  :paused   => "P resume   R restart round   Q quit"
+  :paused   => "P resume   R restart round   C close early   Q quit"
   :report   => "N next   R retry round   Q quit"
   :market   => "Number keys buy or return   Enter go on   Q quit"
   :results  => "Enter play again   Q quit"
@@ -80,12 +81,24 @@ fn handle_key(edit state: Game, key: tui.Key) -> Bool {
     or is_unpedaled(was, state.round.mill)
     or (foot_on(key) is some(foot) and is_pedaled_by(was, state.round.mill, :pedal(foot)))
 
+  // C closes the stall during a pause. No other key does, and C does nothing on any other screen.
+  spec is_closing = old state.screen is :paused and key is :char('c')
+  claim if is_closing {
+    state.screen is :report
+      and state.round.is_closed_early
+      and is_closed_as_it_stood(old state.round, state.round)
+  } else {
+    state.round.is_fresh() or state.round.is_closed_early == old state.round.is_closed_early
+  }
+
+  claim if key is :char('c') and not is_closing { identical(state, old state) }
+
   // No key adds, drops or changes a customer in a round that goes on, and only Tab moves one.
   spec waiting = (old state).round.line.waiting
   claim if key is :tab {
     is_permutation(state.round.line.waiting, waiting)
   } else {
-    state.round.is_fresh() or state.round.line.waiting == waiting
+    is_closing or state.round.is_fresh() or state.round.line.waiting == waiting
   }
 
   match (state.screen, key) {
@@ -93,6 +106,7 @@ fn handle_key(edit state: Game, key: tui.Key) -> Bool {
     (:playing, :char('p') | :escape) => state.pause()
     (:playing, :tab) => state.send_front_back()
     (:paused, :char('p') | :escape) => state.proceed()
+    (:paused, :char('c')) => state.close_early()
     // No key that works the mill may leave the report, since a round ends in mid-stroke.
     (:report, :char('n')) => state.proceed()
     (:paused | :report, :char('r')) => state.retry()

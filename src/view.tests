@@ -1,9 +1,9 @@
 // A Session runs the view with no terminal.
-import ./game { game_playing, play_round_taking }
+import ./game { game_playing, play_round_taking, skip_to }
 import ./line { Customer, line_with }
-import ./mill { Mill }
+import ./mill { Mill, mill_after_14_cups }
 import ./player { Player }
-import ./round { Stage, round_with }
+import ./round { Stage, last_apples_after_14_cups, round_that_took, round_with }
 import ./upgrades { Upgrades }
 
 const up = "\x1b[A"
@@ -290,6 +290,110 @@ test "R restarts a round only from a pause" {
   expect after_keys("\rfpr").state.screen is :briefing
 }
 
+fn Tester.expect_words(edit self, phrases: [Str]) {
+  shown = @words()
+  expect phrases.filter(phrase => not shown.contains(phrase)) == []
+}
+
+test "P and then C closes the stall, with the clock and the customers as they were" {
+  var tester = after_keys("\rf")
+  tester.wait(13s)
+  tester.press("p")
+  tester.expect_words(["1:47", "P resume R restart round C close early Q quit"])
+
+  tester.wait(6s)
+  tester.press(each("c", "C"))
+  tester.expect_words([
+    "Morning stroll: closed with 1:47 left no ribbon Cups served 0 ",
+    "Orders filled 0 of 3 ",
+    "Not crushed 9,000 ml",
+    "= 0 coins",
+  ])
+  tester.expect_purse_after("n", 0)
+}
+
+fn in_last_apples(machines: Mill) -> Tester {
+  var tester = after_keys("\r")
+  for _ in 0..2 {
+    tester.earn(0)
+    tester.press("\r")
+  }
+
+  skip_to(edit tester.state, last_apples_after_14_cups(machines))
+  tester
+}
+
+test "a round that's closed early wins its ribbon, and counts in the day's results" {
+  var tester = in_last_apples(mill_after_14_cups(free: 30))
+  tester.press("pc")
+  tester.expect_words([
+    "Last apples: closed with 0:37 left ★ red ribbon Cups served 14 ",
+    "Orders filled 7 of 12 ",
+    "In the jug 180 ml",
+    "Spilled 0 ml",
+    "In the pulp 2,320 ml",
+    "= 49 coins",
+  ])
+
+  tester.press("n")
+  tester.expect_words(["Last apples 14 2,320 ml none 49 ★ red ribbon", "Total takings: 49 coins"])
+}
+
+fn Tester.close_early_taking(edit self, coins: Size) {
+  skip_to(edit @state, round_that_took(@state.round, coins, elapsed: 1500))
+  @press("pc")
+  @expect_words(["closed with 1:00 left", "= {coins} coins"])
+}
+
+test "a try that's closed early and retried earns nothing, and the next has its full time" {
+  var tester = after_keys("\r")
+  tester.earn(5)
+  tester.press("\r")
+  tester.close_early_taking(40)
+  tester.press("r")
+
+  var patient = Tester { ..Tester.new(), state: tester.state }
+  patient.press("f")
+  patient.expect_words(["Noon rush", "2:00"])
+  while patient.state.screen is :playing { patient.state.tick() }
+  expect patient.state.round.elapsed == round.length
+
+  tester.close_early_taking(30)
+  tester.expect_purse_after("n", 35)
+}
+
+test "closing a moment before a burst spares the cloth, and leaves the wheel as it was" {
+  rash = Player { fineness: 45, stroke_at: 850, watches_pressure: false }
+  paused = rash.play(:morning, ticks: 580)
+  var left_open = copy paused
+  left_open.tick()
+  expect left_open.mill.press.bursts == 1
+
+  var tester = Tester { ..Tester.new(), state: game_playing(paused) }
+  tester.press("pc")
+  tester.wait(1s)
+  tester.expect_words([
+    "Cloths burst 0",
+    "Spilled 0 ml",
+    "In the jug 100 ml",
+    "In the wheel 1.3 kJ",
+  ])
+  expect Report.new(tester.state.round).effort.in_wheel == paused.mill.wheel.stored
+}
+
+test "closing early pours the jug's full cups for the line, and they pay" {
+  var tester = with_three_customers()
+  tester.press("\tpc")
+  tester.expect_words(["Cups served 1 ", "Orders filled 1 of 3 ", "In the jug 0 ml", "= 5 coins"])
+}
+
+test "after a stray C and a pause, a round still runs its full time" {
+  var tester = after_keys("c\rcfcppc")
+  while tester.state.screen is :playing { tester.state.tick() }
+  tester.press("c")
+  expect tester.screen().contains("Morning stroll: time's up!")
+}
+
 // Goes there by the game's own methods. The round has a crushed batch, and is in middle gear.
 fn Tester.at(screen: Screen) -> Tester {
   var tester = Tester.new()
@@ -324,6 +428,7 @@ fn do_as_documented(edit state: Game, key: Str) {
     (:title | :market | :results, "enter") | (:paused, "p" | "escape") | (:report, "n") =>
       state.proceed()
     (:paused | :report, "r") => state.retry()
+    (:paused, "c") => state.close_early()
     (:market, "1") => state.trade(:blades)
     (:market, "2") => state.trade(:cloth)
     (:market, "3") => state.trade(:rack)

@@ -31,6 +31,8 @@ fn main() {
   terminal.add("\rf ".bytes)
   wait_for(terminal, edit screen, "Press ══ BELT")
   wait_for(terminal, edit screen, "1:58")
+  terminal.add("pc".bytes)
+  wait_for(terminal, edit screen, "Morning stroll: closed with 1:")
   terminal.add("q".bytes)
 
   // Read to the end, since it can't end while the terminal's buffer is full.
