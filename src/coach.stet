@@ -8,7 +8,8 @@ pub table Advice | is_urgent: Bool | words: Str {
   mind_jug       | true            | "The jug is full! Stop squeezing until more customers come."
   await_cloth    | false           | "Too fast! Half of the juice it could give is on the grass."
   finished       | false           | "That's the last of the apples. Coax out the final drops."
-  pulp_spent     | false           | "The pulp is spent. Only a few drops are left."
+  pulp_spent     | false           | "The pulp is spent. Only a few drops are left. P, then C, closes early."
+  all_dry        | false           | "There's no more juice to be had from the press. P, then C, closes early."
   pressed_dry    | false           | "There's no more juice to be had from the press."
   load_or_grind  | false           | "Enter loads the press. Or keep grinding, for more juice."
   load_first     | false           | "The pulp is ready. Enter loads the press."
@@ -48,7 +49,8 @@ spec fn is_true(given: Advice, machines: Mill) -> Bool {
     :await_cloth => machines.press.mending > 0
     :finished => crates == 0 and 50 <= free < 500
     :pulp_spent => crates == 0 and 0 < free < 50
-    :pressed_dry => free == 0
+    :all_dry => crates == 0 and free == 0
+    :pressed_dry => crates > 0 and free == 0
     :load_or_grind => machines.press.pulp is none and is_gaining_juice
     :load_first => machines.press.pulp is none and fineness is not none
     :load_next => machines.press.pulp is not none and free < 500 and fineness is not none
@@ -66,6 +68,13 @@ pub fn advice(machines: Mill) -> Advice {
   claim is_true(result, machines)
   claim if machines.press.pressure > machines.press.cloth.safe_pressure { result.is_urgent }
 
+  // It suggests closing just when there's nothing left worth pressing, and no warning to give.
+  claim (result is :pulp_spent | :all_dry)
+    == (machines.grinder.crates == 0
+      and (machines.press.pulp?.free else 0) < 50
+      and not result.is_urgent
+      and machines.press.mending == 0)
+
   pressure = machines.press.pressure
   free = machines.press.pulp?.free else 0
   is_down_to_dregs = free < dregs
@@ -80,7 +89,7 @@ pub fn advice(machines: Mill) -> Advice {
   if is_pressing and machines.jug == mill.jug_capacity { return :mind_jug }
   if machines.press.mending > 0 { return :await_cloth }
   if is_down_to_dregs and machines.grinder.crates == 0 {
-    if free == 0 { return :pressed_dry }
+    if free == 0 { return :all_dry }
     return if machines.press.has_spent_pulp() { :pulp_spent } else { :finished }
   }
 

@@ -5,6 +5,7 @@ import ./press
 import ./report { Report }
 import ./round { Round, Stage }
 import ./upgrades { all_upgrades }
+import ./paint
 
 table response(given: Advice, belt: mill.Machine) -> Action? {
   :load_or_grind or :load_first or :load_next | _      => :load_press
@@ -64,6 +65,9 @@ test "each piece of advice is given" {
     }
   }
 
+  // These players have all crushed the next crate by the time that a batch is dry.
+  given.add(advice(mill_with_tight_dry_press()))
+
   expect Advice.all.filter(kind => not given.has(kind)) == []
 }
 
@@ -120,13 +124,30 @@ fn advice_at_100_kpa(free: pulp.BatchJuice) -> Text {
 
 test advice_at_100_kpa {
   50 => "That's the last of the apples. Coax out the final drops."
-  49 => "The pulp is spent. Only a few drops are left."
-  1  => "The pulp is spent. Only a few drops are left."
-  0  => "There's no more juice to be had from the press."
+  49 => "The pulp is spent. Only a few drops are left. P, then C, closes early."
+  1  => "The pulp is spent. Only a few drops are left. P, then C, closes early."
+  0  => "There's no more juice to be had from the press. P, then C, closes early."
+}
+
+// The first batch has been squeezed dry, and the belt has just gone to the uncrushed second crate.
+fn mill_with_tight_dry_press() -> Mill {
+  var machines = Mill.new(2)
+  ride_until(edit machines, now => now.grinder.fineness() is not none)
+  machines.act(:load_press)
+  machines.act(:throw_belt)
+  ride_until(edit machines, now => now.press.pulp?.free == 0)
+  ride_until(edit machines, now => now.press.is_tight() and not now.press.is_in_the_red())
+  machines.act(:throw_belt)
+  machines
+}
+
+test "a tight, dry press is no reason to close while there are apples" {
+  expect advice(mill_with_tight_dry_press()).words
+    == "There's no more juice to be had from the press."
 }
 
 test "warnings come before the news that the pulp is spent" {
-  expect advice(mill_on_last_batch(20, 250_000)) is :relieve_press
+  expect advice(mill_on_last_batch(each(0, 20), 250_000)) is :relieve_press
 
   var machines = mill_on_last_batch(40, 1_500_000)
   machines.act(:throw_belt)
@@ -152,4 +173,8 @@ test advice_with_strong_cloth {
   :grinder, 320_002 => :let_drip
   :grinder, 400_000 => :let_drip
   :grinder, 400_002 => :spare_cloth
+}
+
+test "each line of advice fits the screen" {
+  expect each(Advice.all).words.char_count() <= paint.columns
 }

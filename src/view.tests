@@ -325,6 +325,7 @@ fn in_last_apples(machines: Mill) -> Tester {
 
 test "a round that's closed early wins its ribbon, and counts in the day's results" {
   var tester = in_last_apples(mill_after_14_cups(free: 30))
+  tester.expect_words(["The pulp is spent. Only a few drops are left. P, then C, closes early."])
   tester.press("pc")
   tester.expect_words([
     "Last apples: closed with 0:37 left ★ red ribbon Cups served 14 ",
@@ -337,6 +338,15 @@ test "a round that's closed early wins its ribbon, and counts in the day's resul
 
   tester.press("n")
   tester.expect_words(["Last apples 14 2,320 ml none 49 ★ red ribbon", "Total takings: 49 coins"])
+}
+
+test "the stall can be closed when the coach doesn't suggest it" {
+  machines = each(mill_after_14_cups(free: 50), mill_after_14_cups(free: 0, crates_left: 1))
+  var tester = in_last_apples(machines)
+  expect not tester.screen().contains("close")
+
+  tester.press("pc")
+  expect tester.screen().contains("Last apples: closed with 0:37 left")
 }
 
 fn Tester.close_early_taking(edit self, coins: Size) {
