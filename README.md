@@ -1,6 +1,6 @@
 # Pedal Power Cider
 
-A game for the terminal. You run a bicycle-driven cider mill at a harvest fair, and one heavy wheel has to drive both the grinder and the press. Serve as many cups as you can in three rounds of two minutes. Each round reports the cups served, the juice left in the pulp and the effort wasted.
+A game for the terminal. You run a bicycle-driven cider mill at a harvest fair, and one heavy wheel has to drive both the grinder and the press. Serve as many cups as you can in three rounds of up to two minutes. Each round reports the cups served, the juice left in the pulp and the effort wasted.
 
     stet build
     tmp/main
@@ -57,12 +57,18 @@ The proofs run from a key or a tick, through the game and its round, to the repo
 - The gauge's color is red, and its length reaches the red zone, just when the pressure is in the red. The length is the true pressure, rounded up to an eighth of a cell, until the gauge is full. Drawing that color and length is only tested.
 
 **The advice**
-- The coach gives a line of advice only when it's true of the mill, and always a warning while the pressure is in the red. The proof covers what each line means, and can't read its words.
+- The coach gives a line of advice only when it's true of the mill, and always a warning while the pressure is in the red. It suggests closing just when no apples are left, the batch can give less than 50 ml, and there's no warning or burst to tell of. The proof covers what each line means, and can't read its words.
 
 **The report**
 - A report's cups are 250 ml each, and each went to a customer in the line. An order counts as filled only with its last cup.
 - No round ends with a full cup in the jug while someone in line wants one. The last pouring serves as many cups as the jug holds or the line wants, from the front, and does nothing else to the mill.
 - Each of its figures is the round's own, and its juice and its effort add up to their totals, before effort is rounded for the screen. The day's results keep those same reports.
+
+**Closing early**
+- C during a pause ends the round and opens its report. No other key or tick closes a round early, and C changes nothing on any other screen.
+- No time passes, and nobody arrives or gives up. The line gets its last cups from the jug, and nothing else in the mill changes, so you gain no energy or juice and no cloth bursts. Your takings never fall.
+- A report gives the time left, rounded up to the second, just when its round was closed early. Writing that in the heading is only tested.
+- A round that you don't close early reaches its report just when its two minutes are up.
 
 **The line**
 - No key adds, drops or changes a customer in a round that goes on, and only Tab moves one. Sending back puts the front customer last and leaves the rest in order. It does nothing with fewer than two in line, or outside play.
