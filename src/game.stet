@@ -85,6 +85,7 @@ pub fn Game.tick(edit self) {
   }
 
   claim if old @screen is not :playing { identical(self, old self) }
+  claim @round.is_closed_early == old @round.is_closed_early
 
   if @screen is not :playing { return }
   @round.tick()
