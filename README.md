@@ -37,27 +37,29 @@ The market follows the first and second reports. What you buy lasts the day, and
 Spending doesn't reduce the day's total takings, and 310 or more makes you grand champion.
 
 ## What's proved
-The proofs run from a key or a tick, through the game and its round, to the report's figures and the purse. They hold whatever you've bought, and stop short of the terminal, the timer and the drawing.
+The game moves in steps called ticks, 25 to the second. The proofs cover the mill, the line, the report's figures and the purse, whatever you've bought. They don't cover reading the keyboard, keeping real time or drawing the screen. They limit what a key can do, but apart from C, it's only tested that each key does its job.
 
 **Energy**
 - The effort that you've pedaled always equals what's in the wheel, put to work and wasted.
 - Only a pedal's key adds energy to the wheel: one stroke, with its own foot. The same foot twice adds none. No other key, tick, pause or change of screen adds any, and a round starts with none.
-- The wheel pays for all grinding, to the millijoule, and at least half a millijoule for each pascal that the press gains, whether or not its pulp is spent. The machine without the belt gets nothing.
+- The wheel pays for all grinding. It also pays at least half a joule for each kPa that the press gains, even on spent pulp. The machine without the belt gets nothing.
 - While the press has the belt, all that the wheel loses apart from friction counts as work if the batch can give 50 ml or more, as spent pulp if it can give less, and as idling if the press is empty or its cloth is being replaced.
-- No pace gives more than a full stroke for each beat, and an early one gives at most 40% of that. Alternating on the beat gives all of it, at up to 80 turns of the pedals a minute, and none of it from 110, even after a flick to a higher gear. How fast the beat comes is only tested.
+- However fast you press the keys, the wheel gets at most one full stroke for each beat. Strokes that are too early give at most 40% of that.
+- Alternating on the beat puts all of your effort into the wheel, at up to 80 turns of the pedals a minute. From 110, the wheel gets nothing. Shifting up in mid-stroke doesn't save that stroke. How fast the beat comes is only tested.
 
 **Juice**
 - Juice served, in the jug, spilled, in pulp and in uncrushed apples always equals what the round's apples held, to the milliliter.
 - The press is loaded with a batch as fine as it was ground. In each tick without a burst it drains at that batch's rate of flow, into the jug, and only what doesn't fit is spilled.
 - With no pressure nothing drains, and more pressure never lowers the rate. From 155 kPa, any pulp with juice to give has some flow.
-- Finer pulp has more juice to give, and never flows faster than coarser pulp that has as much left. From 10 kPa, a fresh batch is slower for each step of fineness.
+- Finer pulp has more juice to give, and never flows faster than coarser pulp that has as much left. From 10 kPa, a fresh batch flows more slowly the finer it was ground.
 
 **The cloth**
 - The cloth never bursts unless the pressure is in the red. Each tick in the red strains it by the excess, and it bursts as soon as the strain reaches its limit.
-- The gauge's color is red, and its length reaches the red zone, just when the pressure is in the red. The length is the true pressure, rounded up to an eighth of a cell, until the gauge is full. Drawing that color and length is only tested.
+- The gauge's bar turns red and enters the red zone exactly when the pressure is in the red. Until it's full, its length is the true pressure, rounded up.
 
 **The advice**
-- The coach gives a line of advice only when it's true of the mill, and always a warning while the pressure is in the red. It suggests closing just when no apples are left, the batch can give less than 50 ml, and there's no warning or burst to tell of. The proof covers what each line means, and can't read its words.
+- The coach gives a line of advice only when it's true of the mill, and always a warning while the pressure is in the red. The proof covers what each line means, and can't read its words.
+- It suggests closing exactly when no apples are left, the batch can give less than 50 ml, and there's no warning or burst to tell of. That doesn't mean that closing is best: if the jug is just short of a cup, the last drops may still fill it.
 
 **The report**
 - A report's cups are 250 ml each, and each went to a customer in the line. An order counts as filled only with its last cup.
@@ -65,20 +67,20 @@ The proofs run from a key or a tick, through the game and its round, to the repo
 - Each of its figures is the round's own, and its juice and its effort add up to their totals, before effort is rounded for the screen. The day's results keep those same reports.
 
 **Closing early**
-- C during a pause ends the round and opens its report. No other key or tick closes a round early, and C changes nothing on any other screen.
-- No time passes, and nobody arrives or gives up. The line gets its last cups from the jug, and nothing else in the mill changes, so you gain no energy or juice and no cloth bursts. Your takings never fall.
-- A report gives the time left, rounded up to the second, just when its round was closed early. Writing that in the heading is only tested.
-- A round that you don't close early reaches its report just when its two minutes are up.
+- C during a pause ends the round and opens its report. No other key or tick closes a round early, and C changes nothing on any other screen. But some keys can be read as Esc and then C, which pauses and closes in mid-play. Alt-C always is, and so is → if a slow connection delivers it in two pieces.
+- No time passes, and nobody arrives or gives up. The line gets its last cups from the jug, and nothing else in the mill changes, so you gain no energy or juice and no cloth bursts. Closing never lowers your takings.
+- The report of a round that you closed early gives the time left, rounded up to the second. No other report does.
+- A round that you don't close early reaches its report exactly when the game's clock has run two minutes.
 
 **The line**
-- No key adds, drops or changes a customer in a round that goes on, and only Tab moves one. Sending back puts the front customer last and leaves the rest in order. It does nothing with fewer than two in line, or outside play.
+- Unless it ends or restarts the round, no key adds, drops or changes a customer, and only Tab moves one. Sending back puts the front customer last and leaves the rest in order. It does nothing with fewer than two in line, or outside play.
 
 **The coins**
 - A round takes 2 coins for each cup and 3 for each filled order, less 5 for each burst, and never less than nothing. Its report gives the same takings as the round had at closing.
 - The purse always equals the takings of today's rounds that you've moved on from, less the price of what you own, and is never below zero. Each round is counted once, and retrying changes neither the purse nor what you own.
-- The market follows just the first two reports. It sells an item just when it's on offer and you can afford it, and otherwise works out how many coins you lack for one that's on offer. It takes back only what you bought in that visit. A new day starts with no coins and nothing bought.
-- A round's mill has just the blades, cloth, rack and crates that you own, even after a burst. Sharp blades reach each fineness with half the work, and the rack's rate of flow is a quarter higher, to the microliter in a tick.
-- The best total changes only as a day's results open, to the larger of itself and that day's takings.
+- The market opens after the first two reports, and at no other time. It sells you an item on offer if you can afford it, and otherwise works out how many coins you lack. It takes back only what you bought in that visit. A new day starts with no coins and nothing bought.
+- A round's mill has exactly the blades, cloth, rack and crates that you own, even after a burst. Sharp blades reach each fineness with half the work, and the rack's rate of flow is a quarter higher.
+- The best total changes only when a day's results open, and then rises to that day's takings if they're higher.
 
 ## What's only tested
 - That each key does what the table says, on every screen, and that the view passes on each key and tick just once. One test plays a whole round by keys.
