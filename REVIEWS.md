@@ -18,3 +18,26 @@
 - Following the coach, in 15,552 rounds across every set of upgrades, with reactions of 0.2 to 1.5 s. Each won a ribbon and burst no cloth.
 - Mashing for a blue ribbon with nothing bought. A search of belt, gear and loading times, on my own copy of the physics, pressed at most 4,796 ml in the morning (blue needs 5,000) and 4,076 ml in the evening (4,250).
 - 4,032 scripted rounds across grinds and upgrades. The report's juice added up at every tick. The jug never held more than 952 ml, so I didn't see it overflow.
+
+## 2027-01-09, at 8e1af2a
+This second review looked where the first didn't. The code is the same, so the first one's bug and questions are still open.
+
+### Bugs
+1. **Mashing wins a blue ribbon with nothing bought, if it's uneven.**
+   - Input: run tmp/main, start Morning stroll and stay in low gear. Ignore the marker, and alternate F and J at 10 keys a second, with gaps of 50, 50, 50 and 250 ms, over and over. Load a batch when it's ground to 50% and the press is empty or can give 200 ml or less. Throw the belt to the press below 150 kPa. Throw it to the grinder at 285 kPa, or when the press is due a batch and there are apples left.
+   - Right answer: a red ribbon at best. NOTES.md says "With nothing bought, mashing may win a red ribbon in the slow rounds, but never a blue", which the owner settled in the ticket at 4c1d443. README.md lists it as tested. The same 10 keys a second, evenly spaced, won a red with 18 cups (at a 30% grind).
+   - What it did: "★ blue ribbon", with 20 cups and 68% of the effort wasted, on 3 tries of 3.
+   - It needs no exact pattern. With grinds of 45% or 50%, these won the blue too: bursts of six keys, at 10 a second; F and J struck together, four times a second; and random gaps, at 6 or 8 keys a second, on 2 tries of 6. The other four tries served 19 cups. Steady tapping at 4 keys a second also won the blue, though that may not count as mashing. Gaps that all lay between 80 and 170 ms won only a red.
+   - In scripted rounds, such mashing also won a red in Noon rush, which isn't a slow round, with up to 27 cups. It won no blue there or in Last apples.
+
+### For the owner to decide
+- **Should Q quit at once during play?** It's next to Tab, which is pressed in mid-stroke. One slip ends the program without asking, and the day, the purse and the best total are gone. README.md does say that Q quits and that nothing is saved.
+- **Should the game keep time over a slow link?** During play it writes about 150 KB a second, at 80 by 24 with 256 colors. If the terminal takes less, the whole game slows down, clock and all. In 20 s, the clock ran 20 s at 2 Mbit/s, 16 s at 1 Mbit/s and 7 s at 400 kbit/s.
+
+### Tried, with nothing found
+All of these were on the built program.
+- Ctrl-Z and `fg`, with a resize between them, and SIGSTOP. The round stands still and then goes on. Q puts the terminal back, and closing the terminal ends the program.
+- 39 odd key sequences, in play and in a pause: Esc together with an arrow, the Linux console's and rxvt's own keys, the keypad, control keys, a byte that isn't UTF-8, and a terminal's replies. None closed, restarted or quit a round, or left P unheard.
+- TERM unset, and as xterm, xterm-16color, linux, screen, rxvt, vt100 and dumb. No text in play has its background's color.
+- Large windows. The clock keeps time at 500 by 150, and runs about a fifth slow at 1,000 by 400, which no player has.
+- `--help`, a stray argument, and input or output that isn't a terminal. Each gets a message.
