@@ -1,5 +1,5 @@
 import ./bike
-import ./mill { Action, mill_on_last_batch }
+import ./mill { Action, mill_after_14_cups, mill_on_last_batch }
 import ./player { Player }
 import ./press
 import ./report { Report }
@@ -127,6 +127,23 @@ test advice_at_100_kpa {
   49 => "The pulp is spent. Only a few drops are left. P, then C, closes early."
   1  => "The pulp is spent. Only a few drops are left. P, then C, closes early."
   0  => "There's no more juice to be had from the press. P, then C, closes early."
+}
+
+fn advice_with_no_apples(jug: pulp.Juice, free: pulp.BatchJuice) -> Text {
+  advice(mill_after_14_cups(free, jug: jug)).words
+}
+
+test advice_with_no_apples {
+  240, 49 => "The last drops could still fill a cup. Coax them out."
+  201, 49 => "The last drops could still fill a cup. Coax them out."
+  200, 49 => "The pulp is spent. Only a few drops are left. P, then C, closes early."
+  201, 50 => "That's the last of the apples. Coax out the final drops."
+  200, 50 => "That's the last of the apples. Coax out the final drops."
+  250, 50 => "That's the last of the apples. Coax out the final drops."
+  250, 49 => "There's still a cup in the jug to serve."
+  250, 0  => "There's still a cup in the jug to serve."
+  249, 1  => "The last drops could still fill a cup. Coax them out."
+  249, 0  => "There's no more juice to be had from the press. P, then C, closes early."
 }
 
 // The first batch has been squeezed dry, and the belt has just gone to the uncrushed second crate.

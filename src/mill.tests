@@ -46,8 +46,8 @@ pub fn mill_on_last_batch(
   Mill { ..Mill.new(1), wheel, belt: :press, grinder: Grinder.new(0), press }
 }
 
-// Of its two crates, 14 cups have been served. The jug holds 180 ml, and the press is slack.
-pub fn mill_after_14_cups(free: pulp.BatchJuice, crates_left: Size = 0) -> Mill {
+// Of its two crates, 14 cups have been served. The press is slack.
+pub fn mill_after_14_cups(free: pulp.BatchJuice, crates_left: Size = 0, jug: Juice = 180) -> Mill {
   used = mill_used_up(Mill.new(2 + crates_left), 14 * cup)
   var press = Press.new()
   _ = press.load(Pulp { ..Pulp.of_crate(60), free })
@@ -55,8 +55,8 @@ pub fn mill_after_14_cups(free: pulp.BatchJuice, crates_left: Size = 0) -> Mill 
     ..used,
     grinder: Grinder.new(crates_left),
     press,
-    jug: 180,
-    discarded: used.discarded - 180 - press.juice() - crates_left * crate_juice,
+    jug,
+    discarded: used.discarded - jug - press.juice() - crates_left * crate_juice,
   }
 }
 
