@@ -68,6 +68,9 @@ pub fn advice(machines: Mill) -> Advice {
   claim is_true(result, machines)
   claim if machines.press.pressure > machines.press.cloth.safe_pressure { result.is_urgent }
 
+  // Closing on its advice costs nothing, by the round's claim about the juice in reach.
+  claim if result is :pulp_spent | :all_dry { machines.juice_in_reach() < mill.cup }
+
   // It suggests closing just when there's nothing left worth pressing, and no warning to give.
   claim (result is :pulp_spent | :all_dry)
     == (machines.grinder.crates == 0

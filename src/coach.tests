@@ -4,7 +4,7 @@ import ./player { Player }
 import ./press
 import ./report { Report }
 import ./round { Round, Stage }
-import ./upgrades { all_upgrades }
+import ./upgrades { Upgrades, all_upgrades }
 import ./paint
 
 table response(given: Advice, belt: mill.Machine) -> Action? {
@@ -144,6 +144,30 @@ test advice_with_no_apples {
   250, 0  => "There's still a cup in the jug to serve."
   249, 1  => "The last drops could still fill a cup. Coax them out."
   249, 0  => "There's no more juice to be had from the press. P, then C, closes early."
+}
+
+test "closing when the coach suggests it serves and earns as much as playing on" (
+  owns: Upgrades,
+  fineness: pulp.Fineness,
+  seed: u64,
+) {
+  player = Player { fineness, dregs: 450, owns }
+  var played = Round.new(each(Stage.all), seed, owns), on_advice = List<Report>()
+  while not played.is_over() {
+    if advice(played.mill).words.contains("closes early") {
+      var closed = copy played
+      closed.close_early()
+      on_advice.push(Report.new(closed))
+    }
+
+    for action in player.actions(played.mill) { played.act(action) }
+    played.tick()
+  }
+
+  for closed in on_advice {
+    expect closed.cups >= played.line.cups_served
+    expect closed.takings().total() >= played.takings().total()
+  }
 }
 
 // The first batch has been squeezed dry, and the belt has just gone to the uncrushed second crate.

@@ -39,6 +39,15 @@ pub type Mill {
   claim every pub method except [act] { is_unpedaled(old self, self) }
   claim every pub method except [tick] { is_unworked(old self, self) }
   claim every pub method except [tick] { is_unpressed(old self, self) }
+  // Nothing that the player does brings more juice within reach.
+  claim every pub method {
+    @served + @juice_in_reach() <= old @served + (old self).juice_in_reach()
+  }
+
+// No way of playing on could serve more than this.
+pub spec fn Mill.juice_in_reach(self) -> Int {
+  @jug + (@press.pulp?.free else 0) + @grinder.crates * crate_juice
+}
 
 pub spec fn Mill.is_fitted_with(self, owned: Upgrades) -> Bool {
   (@grinder.blades is :sharp) == owned.has_blades

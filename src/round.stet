@@ -51,6 +51,14 @@ pub type Round {
   claim every method except [tick] {
     is_unworked(old @mill, @mill) and is_unpressed(old @mill, @mill)
   }
+  // Once less than a cup is in reach it stays so, and playing on gains no cup and no coin.
+  claim every method {
+    if (old @mill).juice_in_reach() < cup {
+      @mill.juice_in_reach() < cup
+        and @line.cups_served == old @line.cups_served
+        and @takings().total() <= (old self).takings().total()
+    }
+  }
 
 pub spec fn Round.is_open(self) -> Bool { @elapsed < length and not @is_closed_early }
 
