@@ -17,6 +17,7 @@ None.
 11. Whatever I buy, rules 1 to 8 still hold.
 12. Closing early never gives me energy or juice that I hadn't made by then.
 13. Being able to close early changes nothing in a round that I don't close early.
+14. Closing when the coach suggests it never costs me a cup or a coin.
 
 ## Other rules
 - A batch is one crate, which holds 3,000 ml. Grinding frees from 40% to 90% of that. It can't be loaded until it's crushed, and loading it starts the next crate.
@@ -31,7 +32,7 @@ None.
 - Closing early takes no time: the machines don't run on, a strained cloth doesn't burst, and nobody arrives or gives up. "Orders filled" is out of those who had come. There's no fee or bonus, and the round counts like any other.
 - The report of a round that I closed early is headed with the time that the clock showed, which is rounded up, so it's never 0:00. Any other says "time's up!".
 - A batch is spent when it can give less than 50 ml, going by the press's "Can give" figure at the moment that the screw is driven. The press works on it as on any other, but the report puts that energy under "Spent pulp". An empty press, or one whose cloth is being replaced, counts as "Idle machine".
-- With no apples left, the coach says to coax out the final drops only until the batch is spent. From 49 ml down to 1 it says that the pulp is spent, and at 0 that there's no more juice. Both of those lines then add "P, then C, closes early.", which it never says while there are apples. Warnings come first.
+- With no apples left, the coach says to coax out the final drops only until the batch is spent. Then, if the jug holds 250 ml or more, it says that there's still a cup to serve, whether or not anyone is in line. Otherwise, if the jug and what the batch can give come to 250 ml, it says to coax out the last drops, though squeezing them still counts as spent pulp. Otherwise, from 49 ml down to 1 it says that the pulp is spent, and at 0 that there's no more juice. Only those two lines add "P, then C, closes early.", which it never says while there are apples. Warnings and a burst come first.
 - Wasted effort is what goes into mistimed strokes, pedals that spin too fast to push, friction, a machine with nothing to do, and spent pulp. Pressure that's lost in a burst counts as work. Energy that's still in the wheel at closing is listed apart.
 - The report gives uncrushed apples a line of their own, so that its juice covers every apple delivered for the round.
 - With nothing bought, mashing may win a red ribbon in the slow rounds, but never a blue. Ribbons keep their goals whatever I buy.

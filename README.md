@@ -20,7 +20,7 @@ It needs a terminal of at least 80 by 24, and looks best with 256 colors. It sav
 
 The beat quickens with the wheel, so shift up before it outruns your legs. Fine pulp has more juice to give, but drains slowly, and a screw that outruns the draining takes the pressure into the red, where the cloth soon bursts. A tight press keeps dripping by itself, so grind the next batch while you wait. Once a batch can give less than 50 ml it's spent, and squeezing it is wasted effort.
 
-You needn't wait for the clock. Pause and press C, and the round ends there, with a report that says how much time was left. No more time passes, so the machines don't run on and nobody arrives or gives up. As at any closing, the full cups in the jug go to those in line. There's no fee and no bonus, and the round counts like any other. C does nothing unless the game is paused. The coach suggests it once the apples are gone and the last batch is spent.
+You needn't wait for the clock. Pause and press C, and the round ends there, with a report that says how much time was left. No more time passes, so the machines don't run on and nobody arrives or gives up. As at any closing, the full cups in the jug go to those in line. There's no fee and no bonus, and the round counts like any other. C does nothing unless the game is paused. The coach suggests it once the apples are gone, the last batch is spent, and its last drops and the jug together can't make a cup.
 
 ## Coins
 Each cup pays 2 coins, and each filled order tips 3, whatever its size. So Tab can bring a small order, or a customer who's about to leave, to the front. Each burst costs 5, but never takes a round below zero. A round's takings go into your purse when you leave its report with N, and a try that you restart or retry earns nothing.
@@ -59,7 +59,8 @@ The game moves in steps called ticks, 25 to the second. The proofs cover the mil
 
 **The advice**
 - The coach gives a line of advice only when it's true of the mill, and always a warning while the pressure is in the red. The proof covers what each line means, and can't read its words.
-- It suggests closing exactly when no apples are left, the batch can give less than 50 ml, and there's no warning or burst to tell of. That doesn't mean that closing is best: if the jug is just short of a cup, the last drops may still fill it.
+- It suggests closing exactly when no apples are left, the batch can give less than 50 ml, that and the jug come to less than a cup, and there's no warning or burst to tell of.
+- Closing when it suggests that never costs you a cup or a coin. From then on, no way of playing serves another cup or raises your takings.
 
 **The report**
 - A report's cups are 250 ml each, and each went to a customer in the line. An order counts as filled only with its last cup.

@@ -8,6 +8,8 @@ pub table Advice | is_urgent: Bool | words: Str {
   mind_jug       | true            | "The jug is full! Stop squeezing until more customers come."
   await_cloth    | false           | "Too fast! Half of the juice it could give is on the grass."
   finished       | false           | "That's the last of the apples. Coax out the final drops."
+  cup_in_jug     | false           | "There's still a cup in the jug to serve."
+  cup_in_reach   | false           | "The last drops could still fill a cup. Coax them out."
   pulp_spent     | false           | "The pulp is spent. Only a few drops are left. P, then C, closes early."
   all_dry        | false           | "There's no more juice to be had from the press. P, then C, closes early."
   pressed_dry    | false           | "There's no more juice to be had from the press."
@@ -48,6 +50,8 @@ spec fn is_true(given: Advice, machines: Mill) -> Bool {
     :mind_jug => is_pressing and machines.jug == 2000
     :await_cloth => machines.press.mending > 0
     :finished => crates == 0 and 50 <= free < 500
+    :cup_in_jug => crates == 0 and free < 50 and machines.jug >= 250
+    :cup_in_reach => crates == 0 and free < 50 and machines.jug < 250 <= machines.jug + free
     :pulp_spent => crates == 0 and 0 < free < 50
     :all_dry => crates == 0 and free == 0
     :pressed_dry => crates > 0 and free == 0
@@ -71,8 +75,9 @@ pub fn advice(machines: Mill) -> Advice {
   // Closing on its advice costs nothing, by the round's claim about the juice in reach.
   claim if result is :pulp_spent | :all_dry { machines.juice_in_reach() < mill.cup }
 
-  // It suggests closing just when there's nothing left worth pressing, and no warning to give.
-  claim (result is :pulp_spent | :all_dry)
+  // It speaks of the last cup or of closing just when there's nothing left worth pressing, and no
+  // warning to give.
+  claim (result is :cup_in_jug | :cup_in_reach | :pulp_spent | :all_dry)
     == (machines.grinder.crates == 0
       and (machines.press.pulp?.free else 0) < 50
       and not result.is_urgent
@@ -92,8 +97,10 @@ pub fn advice(machines: Mill) -> Advice {
   if is_pressing and machines.jug == mill.jug_capacity { return :mind_jug }
   if machines.press.mending > 0 { return :await_cloth }
   if is_down_to_dregs and machines.grinder.crates == 0 {
-    if free == 0 { return :all_dry }
-    return if machines.press.has_spent_pulp() { :pulp_spent } else { :finished }
+    if free > 0 and not machines.press.has_spent_pulp() { return :finished }
+    if machines.jug >= mill.cup { return :cup_in_jug }
+    if machines.jug + free >= mill.cup { return :cup_in_reach }
+    return if free == 0 { :all_dry } else { :pulp_spent }
   }
 
   if machines.press.pulp is none and is_ready {

@@ -65,6 +65,15 @@ test "each piece of advice is given" {
     }
   }
 
+  // Nobody drinks from those mills' jugs, so closing is only suggested in a round with customers.
+  early_finisher = Player { fineness: 20, dregs: 450 }
+  var played = Round.new(:morning, 1)
+  while not played.is_over() {
+    for action in early_finisher.actions(played.mill) { played.act(action) }
+    played.tick()
+    given.add(advice(played.mill))
+  }
+
   // These players have all crushed the next crate by the time that a batch is dry.
   given.add(advice(mill_with_tight_dry_press()))
 
