@@ -140,6 +140,18 @@ test "a window that's too small holds the game, and can still be quit" {
   expect tester.state.round.elapsed == 0 and tester.session.has_quit()
 }
 
+test "Q does nothing during play, and quits once the game is paused" {
+  q = each("q", "Q")
+  var tester = after_keys("\rf{q}{q}")
+  tester.wait(1s)
+  expect not tester.session.has_quit() and tester.state.screen is :playing
+  expect tester.state.round.elapsed == ticks.per_second
+  expect tester.screen().ends_with("Tab to back   P pause or quit")
+
+  tester.press("p{q}")
+  expect tester.session.has_quit()
+}
+
 test "a screen of any size can be drawn" (columns: u8, rows: u8) {
   var tester = after_keys("\rf")
   tester.session.resize((Int(columns), Int(rows)))
