@@ -81,6 +81,11 @@ fn handle_key(edit state: Game, key: tui.Key) -> Bool {
     or is_unpedaled(was, state.round.mill)
     or (foot_on(key) is some(foot) and is_pedaled_by(was, state.round.mill, :pedal(foot)))
 
+  // During play, the worst that a key can do to the round is to pause it.
+  claim if old state.screen is :playing {
+    state.screen is :playing | :paused and state.round.elapsed == old state.round.elapsed
+  }
+
   // C closes the stall during a pause. No other key does, and C does nothing on any other screen.
   spec is_closing = old state.screen is :paused and key is :char('c')
   claim if is_closing {

@@ -22,7 +22,7 @@ fn Tester.screen(edit self) -> Text {
 }
 
 fn Tester.press(edit self, keys: Str) {
-  @session.send_keys(keys)
+  @session.send_keys(keys, uses_alt: false)  // as main reads them
   _ = @screen()
 }
 
@@ -502,6 +502,39 @@ test "on every screen, each key does what's documented, and the rest do nothing"
     expect (name, wealth(tester.state)) == (name, wealth(expected))
     expect tester.session.has_quit() == (name == "q")
   }
+}
+
+// What terminals send for one key: a character, or a sequence for a function key, an arrow or the
+// keypad. Ctrl-C is left out, since it quits anywhere.
+fn single_keys() -> List<Text> {
+  var keys: List<Text> = ["é", "→"]
+  for byte in u8(0)..=127 {
+    if byte != 3 { keys.push("{Char(byte)}") }
+    if byte.is_letter() { keys += ["\x1b[{Char(byte)}", "\x1bO{Char(byte)}"] }
+    if byte is 'A'..='E' { keys.push("\x1b[[{Char(byte)}") }
+  }
+
+  for number in 1..=34 { keys.push("\x1b[{number}~") }
+  keys
+}
+
+// The program is still running, and the round goes on from where it was, after P if it's paused.
+fn Tester.can_go_on_with(edit self, start: Game) -> Bool {
+  if @state.screen is :paused { @press("p") }
+  not @session.has_quit()
+    and @state.screen is :playing
+    and @state.round.elapsed == start.round.elapsed
+}
+
+test "during play, no key by itself ends the round or the program" {
+  start = Tester.at(:playing).state
+  harmful = single_keys().filter(key => {
+    var tester = Tester { ..Tester.new(), state: start }
+    tester.press(key)
+    not tester.can_go_on_with(start)
+  })
+
+  expect harmful == []
 }
 
 table keys_for(action: Action) -> Str {
