@@ -18,6 +18,7 @@ None.
 12. Closing early never gives me energy or juice that I hadn't made by then.
 13. Being able to close early changes nothing in a round that I don't close early.
 14. Closing when the coach suggests it never costs me a cup or a coin.
+15. During play, no key pressed by itself ends the round or the program.
 
 ## Other rules
 - A batch is one crate, which holds 3,000 ml. Grinding frees from 40% to 90% of that. It can't be loaded until it's crushed, and loading it starts the next crate.

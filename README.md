@@ -16,7 +16,8 @@ It needs a terminal of at least 80 by 24, and looks best with 256 colors. It sav
 | Tab | Send the front customer to the back of the line, with their patience and order unchanged |
 | 1 to 4 | At the market, buy an item, or return one that you've just bought. Enter goes on |
 | P or Esc | Pause. R then restarts the round, and C closes the stall early |
-| Q | Quit |
+| Q | Quit. During play it does nothing, so pause first, unless the window is too small |
+| Ctrl-C | Quit, on any screen |
 
 The beat quickens with the wheel, so shift up before it outruns your legs. Fine pulp has more juice to give, but drains slowly, and a screw that outruns the draining takes the pressure into the red, where the cloth soon bursts. A tight press keeps dripping by itself, so grind the next batch while you wait. Once a batch can give less than 50 ml it's spent, and squeezing it is wasted effort.
 
@@ -68,6 +69,7 @@ The game moves in steps called ticks, 25 to the second. The proofs cover the mil
 - Each of its figures is the round's own, and its juice and its effort add up to their totals, before effort is rounded for the screen. The day's results keep those same reports.
 
 **Closing early**
+- During play, no key that the game reads ends or restarts the round. At worst it pauses.
 - C during a pause ends the round and opens its report. No other key or tick closes a round early, and C changes nothing on any other screen. But some keys can be read as Esc and then C, which pauses and closes in mid-play. Alt-C always is, and so is → if a slow connection delivers it in two pieces.
 - No time passes, and nobody arrives or gives up. The line gets its last cups from the jug, and nothing else in the mill changes, so you gain no energy or juice and no cloth bursts. Closing never lowers your takings.
 - The report of a round that you closed early gives the time left, rounded up to the second. No other report does.
@@ -85,6 +87,7 @@ The game moves in steps called ticks, 25 to the second. The proofs cover the mil
 
 ## What's only tested
 - That each key does what the table says, on every screen, and that the view passes on each key and tick just once. One test plays a whole round by keys.
+- That no key by itself ends the program during play.
 - That the gauges, the beat's marker and the report show their figures, that the marker is `!` just when a stroke would be too late, and all else that's drawn.
 - That mashing does less work over a minute, serves fewer cups at noon whatever you've bought, and wins no blue ribbon with nothing bought.
 - That changing gear pays, and that flicking between gears gives no more power than the best of them.

@@ -11,11 +11,11 @@ with Env = FakeEnv.new(),
   Stdout, Console = FakeStdout.new(),
   Terminal = FakeTerminal.new()
 
-test "q quits, and the terminal is put back" {
+test "p and then q quits, and the terminal is put back" {
   // If the q were lost, the program would rightly keep running.
   run_as_written()
   Stdin.after(1s, "\rf")
-  Stdin.after(2s, "q")
+  Stdin.after(2s, "pq")
   expect main() == 0 and Terminal.mode is :normal
   expect Stdout.out.contains("Grinder")
 }
@@ -33,7 +33,7 @@ test "an overdue stroke shows with no color, with 16 colors and with 256" {
   (name, value) = each(("NO_COLOR", "1"), ("TERM", "xterm"), ("TERM", "xterm-256color"))
   Env.vars[name] = value
   Stdin.after(1s, "\rf")
-  Stdin.after(3s, "q")
+  Stdin.after(3s, "pq")
   expect main() == 0 and last_screen().contains("← ············▒▒▒▒▒▒▒▒! →")
 }
 
@@ -45,13 +45,14 @@ test "with no color, Tab changes who's described, and the market can be read" {
   Stdin.after(7500ms, "\t")
   (keys, at, shown) = each(("", 7600ms, "leaves in 45 s"), ("n1", 125s, "You need 40 more coins."))
   Stdin.after(at, keys)
-  Stdin.after(at + 100ms, "q")
+  Stdin.after(at + 100ms, "pq")
   expect main() == 0 and last_screen().contains(shown)
 }
 
-test "Ctrl-C isn't a success" {
+test "Ctrl-C quits, even during play, and isn't a success" {
   run_as_written()
-  Stdin.after(1s, "\x03")
+  Stdin.after(1s, each("", "\rf", "\rfp"))
+  Stdin.after(2s, "\x03")
   expect main() == 130
 }
 

@@ -27,7 +27,7 @@ table action_for(key: tui.Key) -> Action? {
 table key_help(screen: Screen) -> Str {
   :title    => "Enter begin   Q quit"
   :briefing => "←→ pedal to start   Q quit"
-  :playing  => "←→ pedal   ↑↓ gear   Space belt   Enter load   Tab to back   P pause   Q quit"
+  :playing  => "←→ pedal   ↑↓ gear   Space belt   Enter load   Tab to back   P pause or quit"
   :paused   => "P resume   R restart round   C close early   Q quit"
   :report   => "N next   R retry round   Q quit"
   :market   => "Number keys buy or return   Enter go on   Q quit"
@@ -36,10 +36,13 @@ table key_help(screen: Screen) -> Str {
 
 pub fn show(edit state: Game) {
   ui.with_size((columns, rows) => {
-    if columns >= paint.columns and rows >= paint.rows { play(edit state) } else { ask_for_room() }
-  })
+    has_room = columns >= paint.columns and rows >= paint.rows
+    if has_room { play(edit state) } else { ask_for_room() }
 
-  if ui.is_pressed(:char('q')) or ui.is_pressed(:char('Q')) { ui.quit() }
+    // Q is next to Tab, so it mustn't quit while the round is running.
+    if has_room and state.screen is :playing { return }
+    if ui.is_pressed(:char('q')) or ui.is_pressed(:char('Q')) { ui.quit() }
+  })
 }
 
 fn ask_for_room() {

@@ -140,6 +140,16 @@ test "a window that's too small holds the game, and can still be quit" {
   expect tester.state.round.elapsed == 0 and tester.session.has_quit()
 }
 
+test "Q quits in mid-round however small the window is, and not once it's enlarged again" {
+  var tester = after_keys("\rf")
+  tester.session.resize(each((0, 0), (1, 1), (80, 1)))
+  _ = tester.screen()
+  is_enlarged = each(false, true)
+  if is_enlarged { tester.session.resize((80, 24)) }
+  tester.press("q")
+  expect tester.session.has_quit() == not is_enlarged
+}
+
 test "Q does nothing during play, and quits once the game is paused" {
   q = each("q", "Q")
   var tester = after_keys("\rf{q}{q}")
@@ -500,7 +510,7 @@ test "on every screen, each key does what's documented, and the rest do nothing"
     do_as_documented(edit expected, name)
     expect (name, summary(tester.state)) == (name, summary(expected))
     expect (name, wealth(tester.state)) == (name, wealth(expected))
-    expect tester.session.has_quit() == (name == "q")
+    expect tester.session.has_quit() == (name == "q" and start.screen is not :playing)
   }
 }
 
