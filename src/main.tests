@@ -49,6 +49,26 @@ test "with no color, Tab changes who's described, and the market can be read" {
   expect main() == 0 and last_screen().contains(shown)
 }
 
+test "a right arrow whose Esc comes 100 ms early only pauses, and P resumes the same round" {
+  run_as_written()
+  Stdin.after(1s, "\rf")
+  Stdin.after(2s, "\x1b")
+  Stdin.after(2100ms, each("[C", "OC", "[1;2C"))
+  (keys, shown) = each(("", "P resume"), ("p", "P pause"))
+  Stdin.after(2500ms, keys)
+  Stdin.after(3s, "\x03")
+  expect main() == 130 and last_screen().contains(shown) and last_screen().contains("1:59")
+}
+
+test "a right arrow whose C comes 100 ms late doesn't end a paused round" {
+  run_as_written()
+  Stdin.after(1s, "\rfp")
+  Stdin.after(2s, "\x1b[")
+  Stdin.after(2100ms, "C")
+  Stdin.after(2500ms, "\x03")
+  expect main() == 130 and last_screen().contains("Grinder")
+}
+
 test "Ctrl-C quits, even during play, and isn't a success" {
   run_as_written()
   Stdin.after(1s, each("", "\rf", "\rfp"))
