@@ -547,6 +547,32 @@ test "during play, no key by itself ends the round or the program" {
   expect harmful == []
 }
 
+// Each way that these bytes can arrive, as a list of pieces.
+fn ways_to_split(bytes: Str) -> List<List<Text>> {
+  var ways: List<List<Text>> = [[bytes]]
+  for cut in 1..bytes.size {
+    for rest in ways_to_split(bytes[cut..]) { ways.push(["{bytes[..cut]}"] + rest) }
+  }
+
+  ways
+}
+
+test "no arrow ends the round or the program, in whatever pieces it arrives" {
+  start = Tester.at(each(Screen.playing, :paused)).state
+  prefix = each("\x1b[", "\x1bO", "\x1b[1;2", "\x1b[1;5")
+
+  // With Shift or Ctrl, rxvt sends a small letter.
+  letters = if prefix.size == 2 { "ABCDabcd" } else { "ABCD" }
+  arrivals = letters.char_list().flat_map(letter => ways_to_split("{prefix}{letter}"))
+  harmful = arrivals.filter(pieces => {
+    var tester = Tester { ..Tester.new(), state: start }
+    for piece in pieces { tester.press(piece) }
+    not tester.can_go_on_with(start)
+  })
+
+  expect harmful == []
+}
+
 table keys_for(action: Action) -> Str {
   :pedal(:left)  => left
   :pedal(:right) => right
