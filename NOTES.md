@@ -18,7 +18,7 @@ None.
 12. Closing early never gives me energy or juice that I hadn't made by then.
 13. Being able to close early changes nothing in a round that I don't close early.
 14. Closing when the coach suggests it never costs me a cup or a coin.
-15. During play, no key pressed by itself ends the round or the program.
+15. During play, no key pressed by itself ends the round or the program, and nor does an arrow that arrives in pieces.
 
 ## Other rules
 - A batch is one crate, which holds 3,000 ml. Grinding frees from 40% to 90% of that. It can't be loaded until it's crushed, and loading it starts the next crate.
@@ -29,17 +29,17 @@ None.
 - A burst spills half of the juice that the batch could still give. The batch stays in the press, which is out of use for five seconds.
 - The jug holds eight cups, and overflows. Cups are poured automatically, one every 0.4 seconds, for the customer at the front. When time runs out or I close early, every full cup in the jug is poured at once for those still in line, from the front, and counts like any other. Nothing else happens after closing.
 - Customers order one to three cups, and leave when their patience runs out. Cups from an unfinished order still count.
-- A round starts at the first stroke, and runs its full time unless I pause and press C. Only my purse and what I own carry over. A try that's restarted or retried doesn't count and earns nothing. I keep what I bought, and the market doesn't reopen.
+- A round starts at the first stroke, and runs its full time unless I pause and press X. Only my purse and what I own carry over. A try that's restarted or retried doesn't count and earns nothing. I keep what I bought, and the market doesn't reopen.
 - Closing early takes no time: the machines don't run on, a strained cloth doesn't burst, and nobody arrives or gives up. "Orders filled" is out of those who had come. There's no fee or bonus, and the round counts like any other.
 - The report of a round that I closed early is headed with the time that the clock showed, which is rounded up, so it's never 0:00. Any other says "time's up!".
 - A batch is spent when it can give less than 50 ml, going by the press's "Can give" figure at the moment that the screw is driven. The press works on it as on any other, but the report puts that energy under "Spent pulp". An empty press, or one whose cloth is being replaced, counts as "Idle machine".
-- With no apples left, the coach says to coax out the final drops only until the batch is spent. Then, if the jug holds 250 ml or more, it says that there's still a cup to serve, whether or not anyone is in line. Otherwise, if the jug and what the batch can give come to 250 ml, it says to coax out the last drops, though squeezing them still counts as spent pulp. Otherwise, from 49 ml down to 1 it says that the pulp is spent, and at 0 that there's no more juice. Only those two lines add "P, then C, closes early.", which it never says while there are apples. Warnings and a burst come first.
+- With no apples left, the coach says to coax out the final drops only until the batch is spent. Then, if the jug holds 250 ml or more, it says that there's still a cup to serve, whether or not anyone is in line. Otherwise, if the jug and what the batch can give come to 250 ml, it says to coax out the last drops, though squeezing them still counts as spent pulp. Otherwise, from 49 ml down to 1 it says that the pulp is spent, and at 0 that there's no more juice. Only those two lines add "P, then X, closes early.", which it never says while there are apples. Warnings and a burst come first.
 - Wasted effort is what goes into mistimed strokes, pedals that spin too fast to push, friction, a machine with nothing to do, and spent pulp. Pressure that's lost in a burst counts as work. Energy that's still in the wheel at closing is listed apart.
 - The report gives uncrushed apples a line of their own, so that its juice covers every apple delivered for the round.
 - With nothing bought, mashing may win a red ribbon in the slow rounds, but never a blue. Ribbons keep their goals whatever I buy.
 - The report rounds each figure for effort to 0.1 kJ, so its lines may miss the total by a little.
 - The game stands still while the window is too small.
-- Alt with a key counts as Esc and then that key, so Alt-R restarts a round that's being played, and Alt-C closes it early.
+- An arrow whose bytes arrive apart is read as Esc and then its letters. So it pauses the game or resumes it, and a ← that resumes it also shifts down, as D does.
 - On every terminal, the beat's marker is `!` just when a stroke with the other foot would be too late, and otherwise a solid block. It also turns amber, but only with 256 colors.
 - Tab sends the front customer to the back, with their patience and remaining order unchanged. It does nothing with fewer than two in line, or while the game is paused.
 - While anyone waits, the screen says what the front customer wants and when they'll leave, with the seconds rounded up.

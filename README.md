@@ -5,7 +5,7 @@ A game for the terminal. You run a bicycle-driven cider mill at a harvest fair, 
     stet build
     tmp/main
 
-It needs a terminal of at least 80 by 24, and looks best with 256 colors. It saves nothing.
+It needs a terminal of at least 80 by 24, and looks best with 256 colors. It saves nothing. A link slower than about 1.3 Mbit/s slows the whole game, clock and all.
 
 | Key | What it does |
 |-|-|
@@ -15,13 +15,15 @@ It needs a terminal of at least 80 by 24, and looks best with 256 colors. It sav
 | Enter | Load the press with the ground batch, and throw out the old one |
 | Tab | Send the front customer to the back of the line, with their patience and order unchanged |
 | 1 to 4 | At the market, buy an item, or return one that you've just bought. Enter goes on |
-| P or Esc | Pause. R then restarts the round, and C closes the stall early |
+| P or Esc | Pause. R then restarts the round, and X closes the stall early |
 | Q | Quit. During play it does nothing, so pause first, unless the window is too small |
 | Ctrl-C | Quit, on any screen |
 
+Alt with a key counts as Esc and then that key, so Alt-X, Alt-R and Alt-Q act during play.
+
 The beat quickens with the wheel, so shift up before it outruns your legs. Fine pulp has more juice to give, but drains slowly, and a screw that outruns the draining takes the pressure into the red, where the cloth soon bursts. A tight press keeps dripping by itself, so grind the next batch while you wait. Once a batch can give less than 50 ml it's spent, and squeezing it is wasted effort.
 
-You needn't wait for the clock. Pause and press C, and the round ends there, with a report that says how much time was left. No more time passes, so the machines don't run on and nobody arrives or gives up. As at any closing, the full cups in the jug go to those in line. There's no fee and no bonus, and the round counts like any other. C does nothing unless the game is paused. The coach suggests it once the apples are gone, the last batch is spent, and its last drops and the jug together can't make a cup.
+You needn't wait for the clock. Pause and press X, and the round ends there, with a report that says how much time was left. No more time passes, so the machines don't run on and nobody arrives or gives up. As at any closing, the full cups in the jug go to those in line. There's no fee and no bonus, and the round counts like any other. X does nothing unless the game is paused. The coach suggests it once the apples are gone, the last batch is spent, and its last drops and the jug together can't make a cup.
 
 ## Coins
 Each cup pays 2 coins, and each filled order tips 3, whatever its size. So Tab can bring a small order, or a customer who's about to leave, to the front. Each burst costs 5, but never takes a round below zero. A round's takings go into your purse when you leave its report with N, and a try that you restart or retry earns nothing.
@@ -38,7 +40,7 @@ The market follows the first and second reports. What you buy lasts the day, and
 Spending doesn't reduce the day's total takings, and 310 or more makes you grand champion.
 
 ## What's proved
-The game moves in steps called ticks, 25 to the second. The proofs cover the mill, the line, the report's figures and the purse, whatever you've bought. They don't cover reading the keyboard, keeping real time or drawing the screen. They limit what a key can do, but apart from C, it's only tested that each key does its job.
+The game moves in steps called ticks, 25 to the second. The proofs cover the mill, the line, the report's figures and the purse, whatever you've bought. They don't cover reading the keyboard, keeping real time or drawing the screen. They limit what a key can do, but apart from X, it's only tested that each key does its job.
 
 **Energy**
 - The effort that you've pedaled always equals what's in the wheel, put to work and wasted.
@@ -70,7 +72,7 @@ The game moves in steps called ticks, 25 to the second. The proofs cover the mil
 
 **Closing early**
 - During play, no key that the game reads ends or restarts the round. At worst it pauses.
-- C during a pause ends the round and opens its report. No other key or tick closes a round early, and C changes nothing on any other screen. But some keys can be read as Esc and then C, which pauses and closes in mid-play. Alt-C always is, and so is → if a slow connection delivers it in two pieces.
+- X during a pause ends the round and opens its report. No other key or tick closes a round early, and X changes nothing on any other screen. C changes nothing anywhere. Alt-X is read as two keys, so it pauses and closes in mid-play.
 - No time passes, and nobody arrives or gives up. The line gets its last cups from the jug, and nothing else in the mill changes, so you gain no energy or juice and no cloth bursts. Closing never lowers your takings.
 - The report of a round that you closed early gives the time left, rounded up to the second. No other report does.
 - A round that you don't close early reaches its report exactly when the game's clock has run two minutes.
@@ -87,7 +89,7 @@ The game moves in steps called ticks, 25 to the second. The proofs cover the mil
 
 ## What's only tested
 - That each key does what the table says, on every screen, and that the view passes on each key and tick just once. One test plays a whole round by keys.
-- That no key by itself ends the program during play.
+- That no key by itself ends the program during play, and that an arrow that arrives in pieces ends neither the round nor the program.
 - That the gauges, the beat's marker and the report show their figures, that the marker is `!` just when a stroke would be too late, and all else that's drawn.
 - That mashing does less work over a minute, serves fewer cups at noon whatever you've bought, and wins no blue ribbon with nothing bought.
 - That changing gear pays, and that flicking between gears gives no more power than the best of them.

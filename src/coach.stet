@@ -10,8 +10,8 @@ pub table Advice | is_urgent: Bool | words: Str {
   finished       | false           | "That's the last of the apples. Coax out the final drops."
   cup_in_jug     | false           | "There's still a cup in the jug to serve."
   cup_in_reach   | false           | "The last drops could still fill a cup. Coax them out."
-  pulp_spent     | false           | "The pulp is spent. Only a few drops are left. P, then C, closes early."
-  all_dry        | false           | "There's no more juice to be had from the press. P, then C, closes early."
+  pulp_spent     | false           | "The pulp is spent. Only a few drops are left. P, then X, closes early."
+  all_dry        | false           | "There's no more juice to be had from the press. P, then X, closes early."
   pressed_dry    | false           | "There's no more juice to be had from the press."
   load_or_grind  | false           | "Enter loads the press. Or keep grinding, for more juice."
   load_first     | false           | "The pulp is ready. Enter loads the press."

@@ -133,9 +133,9 @@ fn advice_at_100_kpa(free: pulp.BatchJuice) -> Text {
 
 test advice_at_100_kpa {
   50 => "That's the last of the apples. Coax out the final drops."
-  49 => "The pulp is spent. Only a few drops are left. P, then C, closes early."
-  1  => "The pulp is spent. Only a few drops are left. P, then C, closes early."
-  0  => "There's no more juice to be had from the press. P, then C, closes early."
+  49 => "The pulp is spent. Only a few drops are left. P, then X, closes early."
+  1  => "The pulp is spent. Only a few drops are left. P, then X, closes early."
+  0  => "There's no more juice to be had from the press. P, then X, closes early."
 }
 
 fn advice_with_no_apples(jug: pulp.Juice, free: pulp.BatchJuice) -> Text {
@@ -145,14 +145,14 @@ fn advice_with_no_apples(jug: pulp.Juice, free: pulp.BatchJuice) -> Text {
 test advice_with_no_apples {
   240, 49 => "The last drops could still fill a cup. Coax them out."
   201, 49 => "The last drops could still fill a cup. Coax them out."
-  200, 49 => "The pulp is spent. Only a few drops are left. P, then C, closes early."
+  200, 49 => "The pulp is spent. Only a few drops are left. P, then X, closes early."
   201, 50 => "That's the last of the apples. Coax out the final drops."
   200, 50 => "That's the last of the apples. Coax out the final drops."
   250, 50 => "That's the last of the apples. Coax out the final drops."
   250, 49 => "There's still a cup in the jug to serve."
   250, 0  => "There's still a cup in the jug to serve."
   249, 1  => "The last drops could still fill a cup. Coax them out."
-  249, 0  => "There's no more juice to be had from the press. P, then C, closes early."
+  249, 0  => "There's no more juice to be had from the press. P, then X, closes early."
 }
 
 test "closing when the coach suggests it serves and earns as much as playing on" (

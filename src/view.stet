@@ -28,7 +28,7 @@ table key_help(screen: Screen) -> Str {
   :title    => "Enter begin   Q quit"
   :briefing => "←→ pedal to start   Q quit"
   :playing  => "←→ pedal   ↑↓ gear   Space belt   Enter load   Tab to back   P pause or quit"
-  :paused   => "P resume   R restart round   C close early   Q quit"
+  :paused   => "P resume   R restart round   X close early   Q quit"
   :report   => "N next   R retry round   Q quit"
   :market   => "Number keys buy or return   Enter go on   Q quit"
   :results  => "Enter play again   Q quit"
@@ -89,8 +89,8 @@ fn handle_key(edit state: Game, key: tui.Key) -> Bool {
     state.screen is :playing | :paused and state.round.elapsed == old state.round.elapsed
   }
 
-  // C closes the stall during a pause. No other key does, and C does nothing on any other screen.
-  spec is_closing = old state.screen is :paused and key is :char('c')
+  // X closes the stall during a pause. No other key does, and X does nothing on any other screen.
+  spec is_closing = old state.screen is :paused and key is :char('x')
   claim if is_closing {
     state.screen is :report
       and state.round.is_closed_early
@@ -99,7 +99,7 @@ fn handle_key(edit state: Game, key: tui.Key) -> Bool {
     state.round.is_fresh() or state.round.is_closed_early == old state.round.is_closed_early
   }
 
-  claim if key is :char('c') and not is_closing { identical(state, old state) }
+  claim if key is :char('x') | :char('c') and not is_closing { identical(state, old state) }
 
   // No key adds, drops or changes a customer in a round that goes on, and only Tab moves one.
   spec waiting = (old state).round.line.waiting
@@ -114,7 +114,8 @@ fn handle_key(edit state: Game, key: tui.Key) -> Bool {
     (:playing, :char('p') | :escape) => state.pause()
     (:playing, :tab) => state.send_front_back()
     (:paused, :char('p') | :escape) => state.proceed()
-    (:paused, :char('c')) => state.close_early()
+    // A split arrow reads as Esc and then A, B, C or D, so none of those may end a round.
+    (:paused, :char('x')) => state.close_early()
     // No key that works the mill may leave the report, since a round ends in mid-stroke.
     (:report, :char('n')) => state.proceed()
     (:paused | :report, :char('r')) => state.retry()

@@ -312,19 +312,25 @@ test "R restarts a round only from a pause" {
   expect after_keys("\rfpr").state.screen is :briefing
 }
 
+test "Alt with a key counts as Esc and then that key, so Alt-X, Alt-R and Alt-Q act during play" {
+  expect after_keys("\rf\x1bx").state.screen is :report
+  expect after_keys("\rf\x1br").state.screen is :briefing
+  expect after_keys("\rf\x1bq").session.has_quit()
+}
+
 fn Tester.expect_words(edit self, phrases: [Str]) {
   shown = @words()
   expect phrases.filter(phrase => not shown.contains(phrase)) == []
 }
 
-test "P and then C closes the stall, with the clock and the customers as they were" {
+test "P and then X closes the stall, with the clock and the customers as they were" {
   var tester = after_keys("\rf")
   tester.wait(13s)
-  tester.press("p")
-  tester.expect_words(["1:47", "P resume R restart round C close early Q quit"])
+  tester.press("xXpcC")
+  tester.expect_words(["1:47", "P resume R restart round X close early Q quit"])
 
   tester.wait(6s)
-  tester.press(each("c", "C"))
+  tester.press(each("x", "X"))
   tester.expect_words([
     "Morning stroll: closed with 1:47 left no ribbon Cups served 0 ",
     "Orders filled 0 of 3 ",
@@ -347,8 +353,8 @@ fn in_last_apples(machines: Mill) -> Tester {
 
 test "a round that's closed early wins its ribbon, and counts in the day's results" {
   var tester = in_last_apples(mill_after_14_cups(free: 30))
-  tester.expect_words(["The pulp is spent. Only a few drops are left. P, then C, closes early."])
-  tester.press("pc")
+  tester.expect_words(["The pulp is spent. Only a few drops are left. P, then X, closes early."])
+  tester.press("px")
   tester.expect_words([
     "Last apples: closed with 0:37 left ★ red ribbon Cups served 14 ",
     "Orders filled 7 of 12 ",
@@ -367,13 +373,13 @@ test "the stall can be closed when the coach doesn't suggest it" {
   var tester = in_last_apples(machines)
   expect not tester.screen().contains("close")
 
-  tester.press("pc")
+  tester.press("px")
   expect tester.screen().contains("Last apples: closed with 0:37 left")
 }
 
 fn Tester.close_early_taking(edit self, coins: Size) {
   skip_to(edit @state, round_that_took(@state.round, coins, elapsed: 1500))
-  @press("pc")
+  @press("px")
   @expect_words(["closed with 1:00 left", "= {coins} coins"])
 }
 
@@ -402,7 +408,7 @@ test "closing a moment before a burst spares the cloth, and leaves the wheel as 
   expect left_open.mill.press.bursts == 1
 
   var tester = Tester { ..Tester.new(), state: game_playing(paused) }
-  tester.press("pc")
+  tester.press("px")
   tester.wait(1s)
   tester.expect_words([
     "Cloths burst 0",
@@ -415,14 +421,14 @@ test "closing a moment before a burst spares the cloth, and leaves the wheel as 
 
 test "closing early pours the jug's full cups for the line, and they pay" {
   var tester = with_three_customers()
-  tester.press("\tpc")
+  tester.press("\tpx")
   tester.expect_words(["Cups served 1 ", "Orders filled 1 of 3 ", "In the jug 0 ml", "= 5 coins"])
 }
 
-test "after a stray C and a pause, a round still runs its full time" {
-  var tester = after_keys("c\rcfcppc")
+test "after a stray X or C and a pause, a round still runs its full time" {
+  var tester = after_keys("xc\rxcfxcpcpxc")
   while tester.state.screen is :playing { tester.state.tick() }
-  tester.press("c")
+  tester.press("xc")
   expect tester.screen().contains("Morning stroll: time's up!")
 }
 
@@ -460,7 +466,7 @@ fn do_as_documented(edit state: Game, key: Str) {
     (:title | :market | :results, "enter") | (:paused, "p" | "escape") | (:report, "n") =>
       state.proceed()
     (:paused | :report, "r") => state.retry()
-    (:paused, "c") => state.close_early()
+    (:paused, "x") => state.close_early()
     (:market, "1") => state.trade(:blades)
     (:market, "2") => state.trade(:cloth)
     (:market, "3") => state.trade(:rack)

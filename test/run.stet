@@ -31,7 +31,7 @@ fn main() {
   terminal.add("\rf ".bytes)
   wait_for(terminal, edit screen, "Press ══ BELT")
   wait_for(terminal, edit screen, "1:58")
-  terminal.add("pc".bytes)
+  terminal.add("px".bytes)
   wait_for(terminal, edit screen, "Morning stroll: closed with 1:")
   terminal.add("q".bytes)
 
