@@ -1,8 +1,9 @@
 // A player for the tests. It goes by what the screen's gauges show.
-import ./bike
+import ./bike { Gear }
 import ./mill { Action, Machine, Mill }
 import ./pulp { Fineness }
 import ./round { Round, Stage }
+import ./ticks
 import ./upgrades { Upgrades }
 
 pub data Player {
@@ -49,6 +50,28 @@ pub fn Player.play(self, stage: Stage, ticks: Int = round.length, seed: u64 = 1)
   var played = Round.new(stage, seed, @owns)
   for _ in 0..ticks {
     for action in @actions(played.mill) { played.act(action) }
+    played.tick()
+  }
+
+  played
+}
+
+// Holds one gear and ignores the marker. It alternates the keys with these gaps, in milliseconds,
+// over and over, and works the machines as usual.
+pub fn Player.mash(self, stage: Stage, gear: Gear, gaps: [Int]) -> Round {
+  var played = Round.new(stage, 1, @owns), strokes = 0, next_stroke_ms = 0
+  while played.mill.bike.gear != gear { played.act(:shift_up) }
+  while not played.is_over() {
+    while next_stroke_ms <= played.elapsed * ticks.length.ms() {
+      played.act(:pedal(played.mill.bike.next_foot()))
+      next_stroke_ms += gaps[strokes % gaps.size]
+      strokes += 1
+    }
+
+    for action in @actions(played.mill) {
+      if action is :throw_belt | :load_press { played.act(action) }
+    }
+
     played.tick()
   }
 

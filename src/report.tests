@@ -118,6 +118,12 @@ test "the best mashers win no blue ribbon, even with the cups that are poured at
   expect Report.new(masher.play(each(Stage.all))).ribbon() != :blue
 }
 
+test "mashing in bursts wins only a red ribbon in the morning, with 20 cups" {
+  (fineness, gaps): (Int, List<Int>) = each((45, [50, 50, 50, 250]), (50, [0, 250]))
+  report = Report.new(Player { fineness, dregs: 200 }.mash(:morning, :low, gaps))
+  expect report.cups == 20 and report.ribbon() == :red
+}
+
 test "each bad habit shows in its own line of the report" {
   good = Player { fineness: 50, dregs: 600 }
   usual = Report.new(good.play(:noon))
