@@ -1,3 +1,5 @@
+import random
+import ./bike { Gear }
 import ./mill { Action }
 import ./player { Player }
 import ./upgrades { Upgrades }
@@ -122,6 +124,30 @@ test "mashing in bursts wins only a red ribbon in the morning, with 20 cups" {
   (fineness, gaps): (Int, List<Int>) = each((45, [50, 50, 50, 250]), (50, [0, 250]))
   report = Report.new(Player { fineness, dregs: 200 }.mash(:morning, :low, gaps))
   expect report.cups == 20 and report.ribbon() == :red
+}
+
+// It tries each round, each gear and grinds from 20% to 80%, and eases off the press at 285 kPa.
+fn expect_no_blue_ribbon(gaps: [Int]) {
+  masher = Player { fineness: 5 * each(4..=16), dregs: each(200, 400) }
+  expect Report.new(masher.mash(each(Stage.all), each(Gear.all), gaps)).ribbon() != :blue
+}
+
+test "bursts of keys, or both keys struck together, win no blue ribbon" {
+  gaps: List<Int> = each([50, 50, 50, 250], [0, 333], [0, 250])
+  expect_no_blue_ribbon(gaps)
+}
+
+test "random gaps that average 6, 8 or 10 keys a second win no blue ribbon" {
+  mean_ms = 1000.0 / each(6.0, 8.0, 10.0)
+  has_long_gaps = each(false, true)
+  var rng = random.new(1)
+  gaps = List.filled_by(1500, _ => {
+    // Both average 1. The first is exponential, and the second is spread evenly from 0 to 2.
+    scale = if has_long_gaps { -(1.0 - rng.float()).ln() } else { 2.0 * rng.float() }
+    (scale * mean_ms).round().to_int() else panic("a gap is finite")
+  })
+
+  expect_no_blue_ribbon(gaps)
 }
 
 test "each bad habit shows in its own line of the report" {
