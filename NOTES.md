@@ -1,14 +1,15 @@
 # Notes
 
 ## Open questions about the spec
-None.
+- Is it all right that F and J struck together three times a second can still win Morning stroll's blue? In low gear, with a 50% grind and the press taken to 315 kPa, it serves 21 cups. It wins none if the belt comes off at 285 kPa. Only 2% of its effort is off the beat, so it's taken to count as pedaling.
+- Should F2 or F3 be harmless when its bytes arrive apart? They then read as Esc, O and Q or R, which pauses and then quits or restarts. That can't be told from typing those keys, and the game uses neither function key, so rule 15 is taken to cover only arrows in pieces.
 
 ## Rules that must always hold
 1. The machines use only energy that I pedaled into the wheel, and only the one with the belt gets any.
 2. Juice served, stored, spilled and left in the pulp always equals what the apples held.
 3. Juice flows only under pressure, and more pressure never slows it. Finer pulp has more juice to give, but drains more slowly.
 4. The cloth bursts if I squeeze too fast, and never while I keep the pressure out of the red.
-5. Only alternating the two keys turns the wheel, and mashing them is worse than keeping the rhythm: it puts less into the wheel and wastes more. The owner has settled that it may tie on cups when the apples run out first.
+5. Only alternating the two keys turns the wheel, and mashing them is worse than keeping the rhythm: it puts less into the wheel and wastes more. The owner has settled that it may tie on cups when the apples run out first, and that keys which happen to fall on the beat count as pedaling.
 6. The report says what really happened: every cup it counts is a full one that a customer got, and its juice and effort add up.
 7. The press gains pressure only from energy that it took from the wheel, whether or not its pulp is spent.
 8. No round ends with a full cup in the jug while someone in line wants one.
@@ -19,6 +20,7 @@ None.
 13. Being able to close early changes nothing in a round that I don't close early.
 14. Closing when the coach suggests it never costs me a cup or a coin.
 15. During play, no key pressed by itself ends the round or the program, and nor does an arrow that arrives in pieces.
+16. With nothing bought, keeping the rhythm can win every blue ribbon.
 
 ## Other rules
 - A batch is one crate, which holds 3,000 ml. Grinding frees from 40% to 90% of that. It can't be loaded until it's crushed, and loading it starts the next crate.
@@ -36,7 +38,7 @@ None.
 - With no apples left, the coach says to coax out the final drops only until the batch is spent. Then, if the jug holds 250 ml or more, it says that there's still a cup to serve, whether or not anyone is in line. Otherwise, if the jug and what the batch can give come to 250 ml, it says to coax out the last drops, though squeezing them still counts as spent pulp. Otherwise, from 49 ml down to 1 it says that the pulp is spent, and at 0 that there's no more juice. Only those two lines add "P, then X, closes early.", which it never says while there are apples. Warnings and a burst come first.
 - Wasted effort is what goes into mistimed strokes, pedals that spin too fast to push, friction, a machine with nothing to do, and spent pulp. Pressure that's lost in a burst counts as work. Energy that's still in the wheel at closing is listed apart.
 - The report gives uncrushed apples a line of their own, so that its juice covers every apple delivered for the round.
-- With nothing bought, mashing may win a red ribbon in the slow rounds, but never a blue. Ribbons keep their goals whatever I buy.
+- Morning stroll's ribbons need 9, 15 and 21 cups. Ribbons keep their goals whatever I buy.
 - The report rounds each figure for effort to 0.1 kJ, so its lines may miss the total by a little.
 - The game stands still while the window is too small.
 - An arrow whose bytes arrive apart is read as Esc and then its letters. So it pauses the game or resumes it, and a ← that resumes it also shifts down, as D does.

@@ -23,6 +23,8 @@ Alt with a key counts as Esc and then that key, so Alt-X, Alt-R and Alt-Q act du
 
 The beat quickens with the wheel, so shift up before it outruns your legs. Fine pulp has more juice to give, but drains slowly, and a screw that outruns the draining takes the pressure into the red, where the cloth soon bursts. A tight press keeps dripping by itself, so grind the next batch while you wait. Once a batch can give less than 50 ml it's spent, and squeezing it is wasted effort.
 
+Mashing may win a red ribbon in any round, but the kinds that are tested (see below) win no blue with nothing bought. Keys that happen to fall on the beat count as pedaling, however you struck them. F and J together three times a second nearly always do in low gear, and that can just win Morning stroll's blue, at 21 cups, if you also squeeze into the red.
+
 You needn't wait for the clock. Pause and press X, and the round ends there, with a report that says how much time was left. No more time passes, so the machines don't run on and nobody arrives or gives up. As at any closing, the full cups in the jug go to those in line. There's no fee and no bonus, and the round counts like any other. X does nothing unless the game is paused. The coach suggests it once the apples are gone, the last batch is spent, and its last drops and the jug together can't make a cup.
 
 ## Coins
@@ -91,10 +93,11 @@ The game moves in steps called ticks, 25 to the second. The proofs cover the mil
 - That each key does what the table says, on every screen, and that the view passes on each key and tick just once. One test plays a whole round by keys.
 - That no key by itself ends the program during play, and that an arrow that arrives in pieces ends neither the round nor the program.
 - That the gauges, the beat's marker and the report show their figures, that the marker is `!` just when a stroke would be too late, and all else that's drawn.
-- That mashing does less work over a minute, serves fewer cups at noon whatever you've bought, and wins no blue ribbon with nothing bought.
+- That evenly spaced mashing does less work over a minute, and serves fewer cups at noon whatever you've bought.
+- That with nothing bought, these kinds of mashing win no blue ribbon: even gaps; gaps of 50, 50, 50 and 250 ms; F and J struck together three or four times a second; and random gaps that average 6, 8 or 10 keys a second. The uneven kinds are tried in each round, with each gear held throughout and grinds from 20% to 80%, throwing the belt off the press at 285 kPa.
 - That changing gear pays, and that flicking between gears gives no more power than the best of them.
 - That the machine with the belt does take the wheel's energy, and how fine a grind or how tight a press that buys.
-- Which speeds burst the cloth, how much a burst spills, which grind suits each round, and that every blue ribbon can be won.
+- Which speeds burst the cloth, how much a burst spills, which grind suits each round, and that keeping the rhythm can win every blue ribbon with nothing bought.
 - Which kind of waste each other loss of effort counts as, when customers come and go, and which ribbon is won.
 - That following the advice wins a ribbon and bursts no cloth.
 - That each cloth is strained from just the pressure that's given for it, and that sharp blades draw at the usual rate.

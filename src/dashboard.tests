@@ -174,7 +174,7 @@ test "every figure on the dashboard is the round's own, all through a rash round
 }
 
 test "the goal is the next ribbon up" {
-  player = Player { fineness: 55, dregs: 350 }
+  player = Player { fineness: 55, dregs: 450 }
   var current = Round.new(:morning, 1)
   while not current.is_over() {
     for action in player.actions(current.mill) { current.act(action) }
@@ -182,7 +182,7 @@ test "the goal is the next ribbon up" {
     expect next_goal(current) == match current.line.cups_served {
       0..=8 => "white ribbon at 9"
       9..=14 => "red ribbon at 15"
-      15..=19 => "blue ribbon at 20"
+      15..=20 => "blue ribbon at 21"
       else => "blue ribbon won!"
     }
   }

@@ -12,7 +12,7 @@ pub type Ribbon = white | red | blue
 pub table cups_for(stage: Stage, ribbon: Ribbon) -> Int {
   :morning | :white => 9
   :morning | :red   => 15
-  :morning | :blue  => 20
+  :morning | :blue  => 21
   :noon    | :white => 15
   :noon    | :red   => 23
   :noon    | :blue  => 31

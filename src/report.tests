@@ -30,19 +30,18 @@ test "a crate that sharp blades have crushed counts as pulp, though plain ones w
 }
 
 test "a ribbon is won on reaching its number of cups" {
-  ribbons = [8, 9, 14, 15, 19, 20].map(cups => ribbon_won(:morning, cups)?.name else "none")
+  ribbons = [8, 9, 14, 15, 20, 21].map(cups => ribbon_won(:morning, cups)?.name else "none")
   expect ribbons.join(" ") == "none white white red red blue"
 }
 
 test "a cup that fills just before closing is served, and wins the blue ribbon" {
-  var played =
-    Player { fineness: 95, dregs: 500, eases_at: 105 }.play(:morning, ticks: round.length - 1)
+  var played = Player { fineness: 60, dregs: 400 }.play(:morning, ticks: round.length - 1, seed: 5)
   before = Report.new(played)
-  expect before.cups == 19 and played.line.waiting[0].cups_wanted == 1
+  expect before.cups == 20 and played.line.waiting[0].cups_wanted == 1
 
   played.tick()
   report = Report.new(played)
-  expect (report.cups, report.juice.served, report.juice.stored) == (20, 5000, 7)
+  expect (report.cups, report.juice.served, report.juice.stored) == (21, 5250, 2)
   expect report.satisfied == before.satisfied + 1 and report.ribbon() == :blue
   expect report.takings().total() == before.takings().total() + 5
 }
@@ -96,7 +95,7 @@ test "closing early at any moment only moves full cups from the jug to those who
 
 test "every blue ribbon can be won" {
   (stage, player) = each(
-    (Stage.morning, Player { fineness: 55, dregs: 350 }),
+    (Stage.morning, Player { fineness: 55, dregs: 450 }),
     (Stage.noon, Player { fineness: 30, dregs: 700 }),
     (Stage.evening, Player { fineness: 80, dregs: 400 }),
   )
@@ -148,6 +147,12 @@ test "random gaps that average 6, 8 or 10 keys a second win no blue ribbon" {
   })
 
   expect_no_blue_ribbon(gaps)
+}
+
+test "keys that happen to fall on the beat count as pedaling, and can win a blue ribbon" {
+  daring = Player { fineness: 50, dregs: 200, eases_at: 105 }
+  report = Report.new(daring.mash(:morning, :low, [0, 333]))
+  expect report.ribbon() == :blue and report.effort.wasted.off_beat < report.effort.total() / 20
 }
 
 test "each bad habit shows in its own line of the report" {

@@ -383,6 +383,18 @@ fn Tester.close_early_taking(edit self, coins: Size) {
   @expect_words(["closed with 1:00 left", "= {coins} coins"])
 }
 
+test "Morning stroll's blue ribbon needs 21 cups" {
+  var tester = after_keys("\r")
+  tester.expect_words(["white ribbon: 9 cups ★ red ribbon: 15 cups ★ blue ribbon: 21 cups"])
+
+  (cups, goal, ribbon) = each((20, "blue ribbon at 21", "red"), (21, "blue ribbon won!", "blue"))
+  skip_to(edit tester.state, round_that_took(tester.state.round, 5 * cups, elapsed: 1500))
+  tester.expect_words(["Cups {cups} {goal} Jug 0 ml"])
+
+  tester.press("px")
+  tester.expect_words(["★ {ribbon} ribbon Cups served {cups} "])
+}
+
 test "a try that's closed early and retried earns nothing, and the next has its full time" {
   var tester = after_keys("\r")
   tester.earn(5)
@@ -590,7 +602,7 @@ table keys_for(action: Action) -> Str {
 
 test "a round that's played by keys goes as the rules say, and its report is shown" {
   set_time_limit(120s)
-  player = Player { fineness: 55, dregs: 350 }
+  player = Player { fineness: 55, dregs: 450 }
   var tester = after_keys("\r")
   var twin = copy tester.state.round
   while not twin.is_over() {
