@@ -16,7 +16,7 @@ It needs a terminal of at least 80 by 24, and looks best with 256 colors. It sav
 | Tab | Send the front customer to the back of the line, with their patience and order unchanged |
 | 1 to 4 | At the market, buy an item, or return one that you've just bought. Enter goes on |
 | P or Esc | Pause. R then restarts the round, and X closes the stall early |
-| Q | Quit. During play it does nothing, so pause first, unless the window is too small |
+| Q | Quit, except during play, when you have to pause first. It always quits while the window is too small |
 | Ctrl-C | Quit, on any screen |
 
 Alt with a key counts as Esc and then that key, so Alt-X, Alt-R and Alt-Q act during play.
@@ -73,7 +73,7 @@ The game moves in steps called ticks, 25 to the second. The proofs cover the mil
 - Each of its figures is the round's own, and its juice and its effort add up to their totals, before effort is rounded for the screen. The day's results keep those same reports.
 
 **Closing early**
-- During play, no key that the game reads ends or restarts the round. At worst it pauses.
+- During play, no one key closes or restarts the round. At worst it pauses. That none quits the program is only tested.
 - X during a pause ends the round and opens its report. No other key or tick closes a round early, and X changes nothing on any other screen. C changes nothing anywhere. Alt-X is read as two keys, so it pauses and closes in mid-play.
 - No time passes, and nobody arrives or gives up. The line gets its last cups from the jug, and nothing else in the mill changes, so you gain no energy or juice and no cloth bursts. Closing never lowers your takings.
 - The report of a round that you closed early gives the time left, rounded up to the second. No other report does.
@@ -94,7 +94,7 @@ The game moves in steps called ticks, 25 to the second. The proofs cover the mil
 - That no key by itself ends the program during play, and that an arrow that arrives in pieces ends neither the round nor the program.
 - That the gauges, the beat's marker and the report show their figures, that the marker is `!` just when a stroke would be too late, and all else that's drawn.
 - That evenly spaced mashing does less work over a minute, and serves fewer cups at noon whatever you've bought.
-- That with nothing bought, these kinds of mashing win no blue ribbon: even gaps; gaps of 50, 50, 50 and 250 ms; F and J struck together three or four times a second; and random gaps that average 6, 8 or 10 keys a second. The uneven kinds are tried in each round, with each gear held throughout and grinds from 20% to 80%, throwing the belt off the press at 285 kPa.
+- That with nothing bought, these kinds of mashing win no blue ribbon: striking steadily ahead of the beat; gaps of 50, 50, 50 and 250 ms; F and J struck together three or four times a second; and random gaps that average 6, 8 or 10 keys a second. The uneven kinds are tried in each round, with each gear held throughout and grinds from 20% to 80%, throwing the belt off the press at 285 kPa.
 - That changing gear pays, and that flicking between gears gives no more power than the best of them.
 - That the machine with the belt does take the wheel's energy, and how fine a grind or how tight a press that buys.
 - Which speeds burst the cloth, how much a burst spills, which grind suits each round, and that keeping the rhythm can win every blue ribbon with nothing bought.
