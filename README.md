@@ -5,7 +5,7 @@ A game for the terminal. You run a bicycle-driven cider mill at a harvest fair, 
     stet build
     tmp/main
 
-It needs a terminal of at least 80 by 24, and looks best with 256 colors. It saves nothing. A link slower than about 1.3 Mbit/s slows the whole game, clock and all.
+It needs a terminal of at least 80 by 24, and looks best with 256 colors. It saves nothing.
 
 | Key | What it does |
 |-|-|
@@ -19,11 +19,7 @@ It needs a terminal of at least 80 by 24, and looks best with 256 colors. It sav
 | Q | Quit, except during play, when you have to pause first. It always quits while the window is too small |
 | Ctrl-C | Quit, on any screen |
 
-Alt with a key counts as Esc and then that key, so Alt-X, Alt-R and Alt-Q act during play.
-
 The beat quickens with the wheel, so shift up before it outruns your legs. Fine pulp has more juice to give, but drains slowly, and a screw that outruns the draining takes the pressure into the red, where the cloth soon bursts. A tight press keeps dripping by itself, so grind the next batch while you wait. Once a batch can give less than 50 ml it's spent, and squeezing it is wasted effort.
-
-Mashing may win a red ribbon in any round, but the kinds that are tested (see below) win no blue with nothing bought. Keys that happen to fall on the beat count as pedaling, however you struck them. F and J together three times a second nearly always do in low gear, and that can just win Morning stroll's blue, at 21 cups, if you also squeeze into the red.
 
 You needn't wait for the clock. Pause and press X, and the round ends there, with a report that says how much time was left. No more time passes, so the machines don't run on and nobody arrives or gives up. As at any closing, the full cups in the jug go to those in line. There's no fee and no bonus, and the round counts like any other. X does nothing unless the game is paused. The coach suggests it once the apples are gone, the last batch is spent, and its last drops and the jug together can't make a cup.
 
@@ -40,6 +36,12 @@ The market follows the first and second reports. What you buy lasts the day, and
 | 4 | Extra crate | 60 | Last apples has three crates. Only the second market offers it |
 
 Spending doesn't reduce the day's total takings, and 310 or more makes you grand champion.
+
+## Limits
+- **Mashing.** Keys that happen to fall on the beat count as pedaling, however you struck them. F and J struck together three times a second fall on the beat in low gear, and may win Morning stroll's blue ribbon. Other mashing may win a red ribbon in any round.
+- **Alt.** Alt with a key counts as Esc and then that key, so Alt-X, Alt-R and Alt-Q close the stall, restart the round and quit, even during play.
+- **Split keys.** A slow link can deliver a key's bytes apart, and the game then reads Esc and the keys that the rest spell. Only arrows are safe in pieces. A split arrow pauses the game or resumes it, and a ← that resumes it also shifts down, as D does. During play, a split F2 quits and a split F3 restarts the round.
+- **Slow links.** A link slower than about 1.3 Mbit/s slows the whole game, clock and all.
 
 ## What's proved
 The game moves in steps called ticks, 25 to the second. The proofs cover the mill, the line, the report's figures and the purse, whatever you've bought. They don't cover reading the keyboard, keeping real time or drawing the screen. They limit what a key can do, but apart from X, it's only tested that each key does its job.
