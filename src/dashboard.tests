@@ -188,6 +188,20 @@ test "the goal is the next ribbon up" {
   }
 }
 
+fn clock_after(elapsed: Int) -> (Text, Color) {
+  var frame = paint.blank_screen()
+  draw_score(edit frame, Player { fineness: 50 }.play(:morning, ticks: elapsed))
+  cells = cells_in(frame, 0)[75..79]
+  expect cells.all(cell => cell.1 == cells[0].1)
+  (cells.map(cell => "{cell.0}").join(""), cells[0].1)
+}
+
+test clock_after {
+  2624 => ("0:16", :numbered(230))
+  2625 => ("0:15", :numbered(203))
+  2999 => ("0:01", :numbered(203))
+}
+
 // The marker's place on its track, from the left, and how it looks.
 fn read_marker(pedals: Bike) -> (Int, Char, Color) {
   var frame = paint.blank_screen()

@@ -69,6 +69,36 @@ test "a right arrow whose C comes 100 ms late doesn't end a paused round" {
   expect main() == 130 and last_screen().contains("Grinder")
 }
 
+test "a left arrow whose Esc comes 200 ms early resumes a paused round, and shifts down" {
+  run_as_written()
+  Stdin.after(1s, "\rfkk")
+  Stdin.after(2500ms, "p")
+  Stdin.after(3s, "\x1b")
+  Stdin.after(3200ms, "[D")
+  Stdin.after(3400ms, "\x03")
+  expect main() == 130
+  for shown in ["Morning stroll", "1:59", "[middle]", "P pause"] {
+    expect last_screen().contains(shown)
+  }
+}
+
+test "during play, an F3 whose Esc comes 200 ms early restarts the round" {
+  run_as_written()
+  Stdin.after(1s, "\rf")
+  Stdin.after(2s, "\x1b")
+  Stdin.after(2200ms, "OR")
+  Stdin.after(3s, "\x03")
+  expect main() == 130 and last_screen().contains("Round 1 of 3")
+}
+
+test "during play, an F2 whose Esc comes 200 ms early quits" {
+  run_as_written()
+  Stdin.after(1s, "\rf")
+  Stdin.after(2s, "\x1b")
+  Stdin.after(2200ms, "OQ")
+  expect main() == 0
+}
+
 test "Ctrl-C quits, even during play, and isn't a success" {
   run_as_written()
   Stdin.after(1s, each("", "\rf", "\rfp"))

@@ -49,6 +49,12 @@ test "the clock starts at the first stroke" {
   expect tester.screen().contains("1:59") and tester.state.round.mill.grinder.work > 0
 }
 
+test "an arrow with Shift or Ctrl doesn't start the round" {
+  var tester = after_keys("\r")
+  tester.press(each("\x1b[1;2C", "\x1b[1;5D"))
+  expect tester.state.screen is :briefing and tester.screen().contains("Round 1 of 3")
+}
+
 test "arrows and letters both pedal, even with Caps Lock on" {
   (first, second) = each((left, right), ("f", "j"), ("J", "F"))
   var tester = after_keys("\r{first}")
@@ -267,6 +273,15 @@ test "a refusal for want of one coin says so, and is gone by the next market" {
   expect not tester.screen().contains("You need")
 }
 
+test "a refusal stays up through a key for what isn't on offer, until the next refusal" {
+  var tester = after_keys("\r")
+  tester.earn(0)
+  for (key, needed) in [("1", 40), ("4", 40), ("2", 70)] {
+    tester.expect_purse_after(key, 0)
+    tester.expect_words(["You need {needed} more coins."])
+  }
+}
+
 test "a retried round earns nothing, keeps what was bought, and doesn't reopen the market" {
   var tester = after_keys("\r")
   tester.earn(75)
@@ -338,6 +353,16 @@ test "P and then X closes the stall, with the clock and the customers as they we
     "= 0 coins",
   ])
   tester.expect_purse_after("n", 0)
+}
+
+test "a round that's closed before its first tick reports just the one stroke" {
+  var tester = after_keys("\rfpx")
+  tester.expect_words([
+    "Morning stroll: closed with 2:00 left",
+    "Orders filled 0 of 0 ",
+    "Effort wasted none",
+    "You pedaled 0.1 kJ",
+  ])
 }
 
 fn in_last_apples(machines: Mill) -> Tester {
