@@ -55,7 +55,7 @@ pub fn Game.new(seed: Int) -> Game {
 
 pub fn Game.act(edit self, action: Action) {
   claim is_unworked(old @round.mill, @round.mill) and is_unpressed(old @round.mill, @round.mill)
-  claim if old @screen is :playing and not (old @round).is_over() {
+  claim if old @screen is :playing {
     is_pedaled_by(old @round.mill, @round.mill, action)
   } else {
     @round.mill == old @round.mill
@@ -67,7 +67,7 @@ pub fn Game.act(edit self, action: Action) {
 pub fn Game.send_front_back(edit self) {
   claim identical(self, Game { ..old self, round: @round })
   claim @round.mill == old @round.mill and @round.elapsed == old @round.elapsed
-  claim if @screen is :playing and not @round.is_over() {
+  claim if @screen is :playing {
     is_front_sent_back(old @round.line, @round.line)
   } else {
     identical(@round, old @round)
@@ -78,7 +78,7 @@ pub fn Game.send_front_back(edit self) {
 
 pub fn Game.tick(edit self) {
   claim is_unpedaled(old @round.mill, @round.mill) and is_paid_for(old @round.mill, @round.mill)
-  claim if old @screen is :playing and not (old @round).is_over() {
+  claim if old @screen is :playing {
     is_pressed_once(old @round.mill, @round.mill)
   } else {
     identical(@round, old @round)

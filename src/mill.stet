@@ -85,7 +85,7 @@ pub spec fn is_unworked(was: Mill, now: Mill) -> Bool {
 }
 
 // What's counted as work or as spent pulp came out of the wheel, and only the machine with the belt
-// got it.
+// got it. Each pascal that the press gained cost at least half a millijoule.
 pub spec fn is_paid_for(was: Mill, now: Mill) -> Bool {
   worked = now.wheel.worked - was.wheel.worked
   spent_pulp = now.wheel.waste.spent_pulp - was.wheel.waste.spent_pulp
@@ -97,7 +97,7 @@ pub spec fn is_paid_for(was: Mill, now: Mill) -> Bool {
     and now.grinder.crates == was.grinder.crates
     and match was.belt {
       :grinder => now.grinder.work == was.grinder.work + worked and spent_pulp == 0 and rise <= 0
-      :press => now.grinder.work == was.grinder.work and rise <= 2 * paid
+      :press => now.grinder == was.grinder and rise <= 2 * paid
     }
 }
 
@@ -161,14 +161,11 @@ pub fn Mill.new(crates: Size, owned: Upgrades = Upgrades {}) -> Mill {
 
 pub fn Mill.act(edit self, action: Action) {
   claim @crates_delivered == old @crates_delivered and @served == old @served
-
-  // Only a stroke with the other foot adds to the wheel, and no action does a machine's work.
   claim is_pedaled_by(old self, self, action)
+
+  // Only a stroke with the other foot changes what the wheel holds, so no action drains it either.
   claim @wheel.stored == old @wheel.stored
     or (action is :pedal(foot) and old @bike.last_foot != some(foot))
-  claim @wheel.stored - old @wheel.stored <= @wheel.pedaled - old @wheel.pedaled
-  claim @grinder.work <= old @grinder.work and @press.pressure <= old @press.pressure
-  claim @press.bursts == old @press.bursts
 
   // The press gets a batch as fine as it was ground, and nothing else disturbs either machine.
   claim if action is :load_press and (old @grinder).fineness() is some(fineness) {
@@ -191,25 +188,9 @@ pub fn Mill.act(edit self, action: Action) {
 
 pub fn Mill.tick(edit self) {
   claim @crates_delivered == old @crates_delivered and @served == old @served
-
-  // The wheel pays for all grinding, and at least half a millijoule for each pascal.
   claim is_paid_for(old self, self)
-  claim @wheel.pedaled == old @wheel.pedaled and @wheel.stored <= old @wheel.stored
-  claim @grinder.work - old @grinder.work <= old @wheel.stored - @wheel.stored
-  claim @press.pressure - old @press.pressure <= 2 * (old @wheel.stored - @wheel.stored)
-
-  // A machine without the belt gets nothing.
-  claim if old @belt is :press { @grinder == old @grinder }
-  claim if old @belt is :grinder { @press.pressure <= old @press.pressure }
-
   claim if old @belt is :press { is_screw_counted_fairly(old self, self) }
   claim is_pressed_once(old self, self)
-
-  // Juice is spilled only by a burst or a full jug.
-  claim @spilled == old @spilled or @press.bursts > old @press.bursts or @jug == jug_capacity
-
-  // The cloth never bursts unless the gauge was already in the red.
-  claim if old @press.pressure <= @press.cloth.safe_pressure { @press.bursts == old @press.bursts }
 
   @bike.tick(@wheel.rpm())
   @collect_juice()

@@ -60,7 +60,8 @@ spec fn has_drained(was: Press, now: Press) -> Bool {
     ).abs() < 1000
 }
 
-// The cloth was strained by any pressure in the red, and burst just if that was too much.
+// The cloth was strained by any pressure in the red, and burst just if that was too much. So it
+// never bursts out of the red.
 spec fn is_strained_fairly(was: Press, now: Press) -> Bool {
   excess = was.pressure - was.cloth.safe_pressure
   if excess <= 0 { return now.bursts == was.bursts and now.strain <= was.strain }
@@ -70,7 +71,9 @@ spec fn is_strained_fairly(was: Press, now: Press) -> Bool {
 
 // One tick passed for the cloth and the batch. The mill, the round and the game claim this too.
 pub spec fn has_ticked(was: Press, now: Press) -> Bool {
-  is_strained_fairly(was, now) and (now.bursts > was.bursts or has_drained(was, now))
+  now.cloth == was.cloth
+    and is_strained_fairly(was, now)
+    and (now.bursts > was.bursts or has_drained(was, now))
 }
 
 pub data Outflow { drained: Juice = 0, sprayed: Juice = 0 }
@@ -119,27 +122,23 @@ pub fn Press.squeeze(edit self, energy: Energy) -> Energy {
 }
 
 pub fn Press.tick(edit self) -> Outflow {
+  claim has_ticked(old self, self)
+
+  // The result is just what left the batch, and none of it sprays unless the cloth bursts.
   claim @juice() + result.drained + result.sprayed == (old self).juice()
-  claim @pressure <= old @pressure
+  claim if @bursts == old @bursts { result.sprayed == 0 }
+
+  // Juice runs only under pressure, and only the screw can raise that.
   claim if old @pressure == 0 { result.drained == 0 }
-  claim if old @pressure <= @cloth.safe_pressure { @bursts == old @bursts and result.sprayed == 0 }
-  claim if old @pressure > @cloth.safe_pressure {
-    @strain > old @strain or @bursts == old @bursts + 1
-  }
+  claim @pressure <= old @pressure
 
-  // What drains is this batch's flow at this pressure, to the milliliter, or all that it has left.
-  claim if old @pulp is some(batch) and @bursts == old @bursts {
-    (1000 * result.drained - min(batch.flow(old @pressure, @rack), 1000 * batch.free)).abs() < 1000
-  }
-
+  // Even a burst leaves the batch as fine as it was.
   claim @pulp?.fineness == (old @pulp)?.fineness
 
   // Parts of a milliliter are carried over, so a slow drip isn't rounded away.
   claim if old @pulp is some(batch) and @bursts == old @bursts and result.drained < batch.free {
     1000 * result.drained + @seepage == old @seepage + batch.flow(old @pressure, @rack)
   }
-
-  claim has_ticked(old self, self)
 
   if @mending > 0 { @mending -= 1 }
   if @is_in_the_red() {
