@@ -36,7 +36,7 @@ test "a rash player is warned for most of a second before each burst" {
   rash = Player { fineness: each(30, 100), watches_pressure: false }
   var machines = Mill.new(8), warned_for = 0
   for _ in 0..round.length {
-    for action in rash.actions(machines) { machines.act(action) }
+    rash.work(edit machines)
     warned_for = if advice(machines) is :relieve_press { warned_for + 1 } else { 0 }
     bursts = machines.press.bursts
     machines.tick()
@@ -58,7 +58,7 @@ test "each piece of advice is given" {
     for crates in [1, 3, 8] {
       var machines = Mill.new(crates)
       for _ in 0..round.length {
-        for action in player.actions(machines) { machines.act(action) }
+        player.work(edit machines)
         machines.tick()
         given.add(advice(machines))
       }
@@ -69,8 +69,7 @@ test "each piece of advice is given" {
   early_finisher = Player { fineness: 20, dregs: 450 }
   var played = Round.new(:morning, 1)
   while not played.is_over() {
-    for action in early_finisher.actions(played.mill) { played.act(action) }
-    played.tick()
+    early_finisher.play_tick(edit played)
     given.add(advice(played.mill))
   }
 
@@ -169,8 +168,7 @@ test "closing when the coach suggests it serves and earns as much as playing on"
       on_advice.push(Report.new(closed))
     }
 
-    for action in player.actions(played.mill) { played.act(action) }
-    played.tick()
+    player.play_tick(edit played)
   }
 
   for closed in on_advice {

@@ -80,7 +80,7 @@ test "the cloth is strained or burst only after the drawn gauge was in the red" 
   var machines = Mill.new(8, Upgrades { has_cloth: each(false, true) })
   var frame = paint.blank_screen()
   while machines.press.bursts < 2 {
-    for action in rash.actions(machines) { machines.act(action) }
+    rash.work(edit machines)
     draw_gauges(edit frame, machines)
     seen = read_gauge(frame)
     was = copy machines.press
@@ -143,8 +143,7 @@ test "every figure on the dashboard is the round's own, all through a rash round
   owned = each(Upgrades {}, Upgrades { has_blades: true, has_rack: true })
   var current = Round.new(each(Stage.morning, :evening), 1, owned)
   while not current.is_over() {
-    for action in rash.actions(current.mill) { current.act(action) }
-    current.tick()
+    rash.play_tick(edit current)
     if current.elapsed % 13 != 0 { continue }
 
     machines = current.mill
@@ -177,8 +176,7 @@ test "the goal is the next ribbon up" {
   player = Player { fineness: 55, dregs: 450 }
   var current = Round.new(:morning, 1)
   while not current.is_over() {
-    for action in player.actions(current.mill) { current.act(action) }
-    current.tick()
+    player.play_tick(edit current)
     expect next_goal(current) == match current.line.cups_served {
       0..=8 => "white ribbon at 9"
       9..=14 => "red ribbon at 15"

@@ -73,10 +73,9 @@ test "a round that's retried doesn't count" {
 fn Game.play_round(edit self, player: Player) {
   @proceed()
   while @screen is :playing {
-    for action in player.actions(@round.mill) { @act(action) }
     waiting = @round.line.waiting
     if waiting.any(customer => customer.cups_wanted < waiting[0].cups_wanted) { @send_front_back() }
-    @tick()
+    player.play_game_tick(edit self)
   }
 
   @proceed()

@@ -1,5 +1,6 @@
 // A player for the tests. It goes by what the screen's gauges show.
 import ./bike { Gear }
+import ./game { Game }
 import ./mill { Action, Machine, Mill }
 import ./pulp { Fineness }
 import ./round { Round, Stage }
@@ -25,14 +26,14 @@ fn Player.has_batch_ready(self, mill: Mill) -> Bool {
 
 fn Player.wanted_belt(self, mill: Mill) -> Machine {
   if mill.press.pulp is none or mill.press.mending > 0 { return :grinder }
-  if @is_batch_spent(mill) and mill.grinder.crates > 0 { return :grinder }
+  if @is_down_to_dregs(mill) and mill.grinder.crates > 0 { return :grinder }
   if not @watches_pressure { return :press }
 
   percent = mill.press.pressure * 100 / mill.press.cloth.safe_pressure
   if percent >= @eases_at { :grinder } else if percent < 50 { :press } else { mill.belt }
 }
 
-fn Player.is_batch_spent(self, mill: Mill) -> Bool { (mill.press.pulp?.free else 0) <= @dregs }
+fn Player.is_down_to_dregs(self, mill: Mill) -> Bool { (mill.press.pulp?.free else 0) <= @dregs }
 
 pub fn Player.actions(self, mill: Mill) -> List<Action> {
   var actions = List<Action>()
@@ -41,18 +42,29 @@ pub fn Player.actions(self, mill: Mill) -> List<Action> {
   cadence = mill.bike.cadence(mill.wheel.rpm())
   if @changes_gear and cadence > 85 { actions.push(:shift_up) }
   if @changes_gear and cadence < 52 { actions.push(:shift_down) }
-  if @has_batch_ready(mill) and @is_batch_spent(mill) { actions.push(:load_press) }
+  if @has_batch_ready(mill) and @is_down_to_dregs(mill) { actions.push(:load_press) }
   if @wanted_belt(mill) != mill.belt { actions.push(:throw_belt) }
   actions
 }
 
+// Leaves the tick to the caller, who can look at the mill in between.
+pub fn Player.work(self, edit mill: Mill) {
+  for action in @actions(mill) { mill.act(action) }
+}
+
+pub fn Player.play_tick(self, edit played: Round) {
+  for action in @actions(played.mill) { played.act(action) }
+  played.tick()
+}
+
+pub fn Player.play_game_tick(self, edit game: Game) {
+  for action in @actions(game.round.mill) { game.act(action) }
+  game.tick()
+}
+
 pub fn Player.play(self, stage: Stage, ticks: Int = round.length, seed: u64 = 1) -> Round {
   var played = Round.new(stage, seed, @owns)
-  for _ in 0..ticks {
-    for action in @actions(played.mill) { played.act(action) }
-    played.tick()
-  }
-
+  for _ in 0..ticks { @play_tick(edit played) }
   played
 }
 

@@ -88,8 +88,7 @@ test "closing early at any moment only moves full cups from the jug to those who
 
     expect Report.new(closed) == expected
 
-    for action in player.actions(played.mill) { played.act(action) }
-    played.tick()
+    player.play_tick(edit played)
   }
 }
 
@@ -213,8 +212,7 @@ test "the orders filled agree with a plain book of who got each cup" {
   player = Player { fineness: each(30, 100), stroke_at: each(900, 300) }
   var played = Round.new(stage, seed), owed = orders_for(stage, seed), cups = 0
   for tick in 0..round.length {
-    for action in player.actions(played.mill) { played.act(action) }
-    played.tick()
+    player.play_tick(edit played)
     while played.mill.served > 250 * cups {
       cups += 1
       owed[front_of_line(stage, owed, tick) else panic("a cup was poured for nobody")] -= 1
@@ -245,8 +243,7 @@ test "the line and the takings agree with a plain queue, whatever is bought and 
       if queue.size >= 2 { queue = queue[1..] + [queue[0]] }
     }
 
-    for action in player.actions(played.mill) { played.act(action) }
-    played.tick()
+    player.play_tick(edit played)
     queue.retain(buyer => buyer.leaves_at > tick)
     if tick % (25 * stage.gap) == 0 {
       queue.push(Buyer { wants: orders.remove(0), leaves_at: tick + 25 * stage.patience })

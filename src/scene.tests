@@ -17,8 +17,7 @@ test "the picture keeps moving through a round in which cloths burst" {
   rash = Player { fineness: 60, watches_pressure: false }
   var current = Round.new(:evening, 1), previous = ""
   while not current.is_over() {
-    for action in rash.actions(current.mill) { current.act(action) }
-    current.tick()
+    rash.play_tick(edit current)
     if current.elapsed % 20 == 0 {
       shown = draw(current).text()
       expect shown != previous

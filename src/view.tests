@@ -489,10 +489,7 @@ fn Tester.at(screen: Screen) -> Tester {
 
 fn crush_a_batch(edit state: Game) {
   rider = Player { fineness: 100, changes_gear: false }
-  while state.round.mill.grinder.fineness() is none {
-    for action in rider.actions(state.round.mill) { state.act(action) }
-    state.tick()
-  }
+  while state.round.mill.grinder.fineness() is none { rider.play_game_tick(edit state) }
 
   state.act(:shift_up)
 }
