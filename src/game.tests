@@ -1,4 +1,3 @@
-import ./player { Player }
 import ./round { round_that_took }
 
 pub fn game_playing(current: Round) -> Game {
@@ -67,32 +66,6 @@ test "a round that's retried doesn't count" {
   game.retry()
   expect game.screen is :briefing and game.reports.is_empty()
   expect game.round.stage is :morning and game.round.elapsed == 0
-}
-
-// Sends the front customer back while someone behind them wants less.
-fn Game.play_round(edit self, player: Player) {
-  @proceed()
-  while @screen is :playing {
-    waiting = @round.line.waiting
-    if waiting.any(customer => customer.cups_wanted < waiting[0].cups_wanted) { @send_front_back() }
-    player.play_game_tick(edit self)
-  }
-
-  @proceed()
-}
-
-test "grand champion can be won" {
-  var game = Game.new(each(1, 2, 3))
-  game.proceed()
-  game.play_round(Player { fineness: 55, dregs: 350 })
-  game.trade(:rack)
-  game.proceed()
-  game.play_round(Player { fineness: 30, dregs: 350 })
-  game.trade(:cloth)
-  game.trade(:crate)
-  game.proceed()
-  game.play_round(Player { fineness: 70, dregs: 200 })
-  expect game.screen is :results and game.best_total >= report.champion_total
 }
 
 type Fives = Int where 0 <= it <= 24

@@ -68,9 +68,21 @@ pub fn Player.play(self, stage: Stage, ticks: Int = round.length, seed: u64 = 1)
   played
 }
 
-// Holds one gear and ignores the marker. It alternates the keys with these gaps, in milliseconds,
-// over and over, and works the machines as usual.
-pub fn Player.mash(self, stage: Stage, gear: Gear, gaps: [Int]) -> Round {
+pub fn Player.cups_in(self, stage: Stage) -> Int { @play(stage).line.cups_served }
+
+// There are two kinds of mashing. A player who rushes still follows the beat, which quickens with
+// the wheel, but always strikes too early in it. One who drums ignores the beat, and goes by the
+// clock.
+
+pub fn Player.rushing(self, stroke_at: Int = 300) -> Player {
+  require stroke_at < bike.beat - bike.leeway
+
+  Player { ..self, stroke_at }
+}
+
+// Holds one gear, and alternates the keys with these gaps, in milliseconds, over and over. It works
+// the machines as usual.
+pub fn Player.drum(self, stage: Stage, gear: Gear, gaps: [Int]) -> Round {
   var played = Round.new(stage, 1, @owns), strokes = 0, next_stroke_ms = 0
   while played.mill.bike.gear != gear { played.act(:shift_up) }
   while not played.is_over() {

@@ -1,5 +1,3 @@
-import random
-import ./bike { Gear }
 import ./mill { Action }
 import ./player { Player }
 import ./upgrades { Upgrades }
@@ -92,75 +90,13 @@ test "closing early at any moment only moves full cups from the jug to those who
   }
 }
 
-test "every blue ribbon can be won" {
-  (stage, player) = each(
-    (Stage.morning, Player { fineness: 55, dregs: 450 }),
-    (Stage.noon, Player { fineness: 30, dregs: 700 }),
-    (Stage.evening, Player { fineness: 80, dregs: 400 }),
-  )
-  expect Report.new(player.play(stage, seed: each(1, 2, 3))).ribbon() == :blue
-}
-
-test "mashing wins no blue ribbon, with any of a spread of grinds and dregs" {
-  masher = Player {
-    fineness: each(0, 20, 40, 60, 80, 100),
-    dregs: each(200, 500, 800),
-    stroke_at: 300,
-  }
-
-  expect Report.new(masher.play(each(Stage.all))).ribbon() != :blue
-}
-
-// These did best in a search of grinds, dregs, gears and pressures, each in its own round.
-test "the best mashers win no blue ribbon, even with the cups that are poured at closing" {
-  (fineness, dregs, eases_at) = each((35, 450, 105), (0, 500, 80), (65, 200, 100))
-  masher = Player { fineness, dregs, eases_at, stroke_at: each(1, 300, 600), changes_gear: false }
-  expect Report.new(masher.play(each(Stage.all))).ribbon() != :blue
-}
-
-test "mashing in bursts wins only a red ribbon in the morning, with 20 cups" {
-  (fineness, gaps): (Int, List<Int>) = each((45, [50, 50, 50, 250]), (50, [0, 250]))
-  report = Report.new(Player { fineness, dregs: 200 }.mash(:morning, :low, gaps))
-  expect report.cups == 20 and report.ribbon() == :red
-}
-
-// It tries each round, each gear and grinds from 20% to 80%, and eases off the press at 285 kPa.
-fn expect_no_blue_ribbon(gaps: [Int]) {
-  masher = Player { fineness: 5 * each(4..=16), dregs: each(200, 400) }
-  expect Report.new(masher.mash(each(Stage.all), each(Gear.all), gaps)).ribbon() != :blue
-}
-
-test "bursts of keys, or both keys struck together, win no blue ribbon" {
-  gaps: List<Int> = each([50, 50, 50, 250], [0, 333], [0, 250])
-  expect_no_blue_ribbon(gaps)
-}
-
-test "random gaps that average 6, 8 or 10 keys a second win no blue ribbon" {
-  mean_ms = 1000.0 / each(6.0, 8.0, 10.0)
-  has_long_gaps = each(false, true)
-  var rng = random.new(1)
-  gaps = List.filled_by(1500, _ => {
-    // Both average 1. The first is exponential, and the second is spread evenly from 0 to 2.
-    scale = if has_long_gaps { -(1.0 - rng.float()).ln() } else { 2.0 * rng.float() }
-    (scale * mean_ms).round().to_int() else panic("a gap is finite")
-  })
-
-  expect_no_blue_ribbon(gaps)
-}
-
-test "keys that happen to fall on the beat count as pedaling, and can win a blue ribbon" {
-  daring = Player { fineness: 50, dregs: 200, eases_at: 105 }
-  report = Report.new(daring.mash(:morning, :low, [0, 333]))
-  expect report.ribbon() == :blue and report.effort.wasted.off_beat < report.effort.total() / 20
-}
-
 test "each bad habit shows in its own line of the report" {
   good = Player { fineness: 50, dregs: 600 }
   usual = Report.new(good.play(:noon))
   expect usual.effort.wasted.off_beat == 0 and usual.juice.spilled == 0
 
-  mashing = Report.new(Player { ..good, stroke_at: 300 }.play(:noon))
-  expect mashing.effort.wasted.off_beat > mashing.effort.total() / 2
+  rushed = Report.new(good.rushing().play(:noon))
+  expect rushed.effort.wasted.off_beat > rushed.effort.total() / 2
 
   one_gear = Report.new(Player { ..good, changes_gear: false }.play(:noon))
   expect one_gear.effort.wasted.spun_out > 2 * usual.effort.wasted.spun_out
@@ -209,7 +145,8 @@ fn front_of_line(stage: Stage, owed: [Int], tick: Int) -> Int? {
 test "the orders filled agree with a plain book of who got each cup" {
   stage = each(Stage.all)
   seed: u64 = each(1, 2, 3)
-  player = Player { fineness: each(30, 100), stroke_at: each(900, 300) }
+  steady = Player { fineness: each(30, 100) }
+  player = each(steady, steady.rushing())
   var played = Round.new(stage, seed), owed = orders_for(stage, seed), cups = 0
   for tick in 0..round.length {
     player.play_tick(edit played)

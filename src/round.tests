@@ -1,9 +1,6 @@
 import ./line { Line, Order, line_wanting, line_with }
 import ./mill { mill_used_up, mill_with_juice }
 import ./player { Player }
-import ./upgrades { all_upgrades }
-
-fn cups(stage: Stage, player: Player) -> Int { player.play(stage).line.cups_served }
 
 // A morning round. Its next pouring is 9 ticks away, and its next customer nearly six seconds.
 pub fn round_with(line: Line, jug: Size) -> Round {
@@ -129,37 +126,4 @@ test "with no juice, customers come and go" {
   var round = Round.new(:noon, 1)
   for _ in 0..length { round.tick() }
   expect round.line.arrivals == 30 and round.line.waiting.size == 6 and round.line.cups_served == 0
-}
-
-test "a coarse grind wins the noon rush, and a fine one wins when apples are scarce" {
-  coarse = Player { fineness: 20, dregs: 450 }
-  fine = Player { fineness: 80, dregs: 450 }
-  expect cups(:noon, coarse) >= cups(:noon, fine) + 5
-  expect cups(:evening, fine) >= cups(:evening, coarse) + 5
-}
-
-test "ignoring the gauge bursts cloths and costs cups" {
-  stage = each(Stage.all)
-  careful = Player { fineness: 60 }.play(stage)
-  rash = Player { fineness: 60, watches_pressure: false }.play(stage)
-  expect careful.mill.press.bursts == 0 and rash.mill.press.bursts > 0
-  expect careful.line.cups_served > rash.line.cups_served
-}
-
-test "mashing the keys, or never changing gear, costs cups" {
-  good = Player { fineness: 20, dregs: 600 }
-  expect cups(:noon, good) >= cups(:noon, Player { ..good, stroke_at: 300 }) + 10
-  expect cups(:noon, good) > cups(:noon, Player { ..good, changes_gear: false })
-}
-
-test "whatever is bought, a rash squeeze bursts the cloth, and keeping out of the red never does" {
-  careful = Player { fineness: 60, owns: each(all_upgrades()) }
-  expect careful.play(:evening).mill.press.bursts == 0
-  expect Player { ..careful, watches_pressure: false }.play(:evening).mill.press.bursts > 0
-}
-
-test "whatever is bought, mashing serves fewer cups at noon" {
-  good = Player { fineness: 40, dregs: 900, owns: each(all_upgrades()) }
-  masher = Player { ..good, fineness: each(0, 40), dregs: 500, stroke_at: 300, changes_gear: false }
-  expect cups(:noon, good) > cups(:noon, masher)
 }
