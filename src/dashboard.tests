@@ -4,6 +4,7 @@ import ./press { Cloth }
 import ./pulp { Pulp }
 import ./round { Stage }
 import ./upgrades { Upgrades }
+import ./words { single_spaced }
 
 // What a player can see of the pressure gauge. Its length is in eighths of a cell.
 data SeenGauge { length: Int, color: Color }
@@ -102,7 +103,7 @@ fn words_in(frame: Frame, area: Area) -> Text {
     inside.add(" ")
   }
 
-  inside.words().list().join(" ")
+  single_spaced(inside)
 }
 
 fn expect_grinder(shown: Str, machine: Grinder) {
@@ -157,7 +158,7 @@ test "every figure on the dashboard is the round's own, all through a rash round
     expect words_in(frame, pedal_panel).contains("Wheel {bar(rpm, 400, 11)} {rpm} rpm")
 
     seconds = 120 - current.elapsed / 25
-    score = frame.text().lines()[0].words().list().join(" ")
+    score = single_spaced(frame.text().lines()[0])
     expect score.contains("Cups {current.line.cups_served} ")
     expect score.ends_with(
       "Jug {machines.jug.with_commas()} ml In line {current.line.waiting.size} {seconds / 60}:{(seconds % 60).zero_pad(2)}"

@@ -1,4 +1,5 @@
 import ./wheel { Waste }
+import ./words { single_spaced }
 
 const sample = Report {
   stage: :morning,
@@ -24,7 +25,7 @@ const sample = Report {
 fn words_of(draw: fn(edit Frame)) -> Text {
   var frame = paint.blank_screen()
   draw(edit frame)
-  frame.text().words().list().join(" ")
+  single_spaced(frame.text())
 }
 
 test "the report puts each number beside its own label" {

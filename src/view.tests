@@ -1,43 +1,10 @@
-// A Session runs the view with no terminal.
 import ./game { game_playing, play_round_taking, skip_to }
-import ./line { Customer, line_with }
+import ./line { Customer }
 import ./mill { Mill, mill_after_14_cups }
 import ./player { Player }
-import ./round { Stage, last_apples_after_14_cups, round_that_took, round_with }
+import ./round { Stage, last_apples_after_14_cups, round_that_took }
+import ./tester { Tester, after_keys, down, left, right, up, with_three_customers }
 import ./upgrades { Upgrades }
-
-const up = "\x1b[A"
-const down = "\x1b[B"
-const right = "\x1b[C"
-const left = "\x1b[D"
-
-type Tester { state: Game, session: ui.Session }
-
-fn Tester.new() -> Tester {
-  Tester { state: Game.new(1), session: ui.Session.new((80, 24)) }
-}
-
-fn Tester.screen(edit self) -> Text {
-  @session.render((edit provider) => with ui.View = edit provider { show(edit @state) }).text()
-}
-
-fn Tester.press(edit self, keys: Str) {
-  @session.send_keys(keys, uses_alt: false)  // as main reads them
-  _ = @screen()
-}
-
-fn Tester.wait(edit self, time: Duration) {
-  for _ in 0..time.ms() / ticks.length.ms() {
-    @session.advance(ticks.length)
-    _ = @screen()
-  }
-}
-
-fn after_keys(keys: Str) -> Tester {
-  var tester = Tester.new()
-  tester.press(keys)
-  tester
-}
 
 test "the clock starts at the first stroke" {
   var tester = after_keys("\r\r ")
@@ -96,16 +63,6 @@ test "a pause stops the clock" {
   tester.press("p")
   tester.wait(1s)
   expect tester.state.round.elapsed == ticks.per_second
-}
-
-// They want 3, 1 and 2 cups, and have 2.04, 6 and 10 seconds left. The jug holds one cup.
-fn with_three_customers() -> Tester {
-  waiting = line_with([(3, 51), (1, 150), (2, 250)])
-  Tester { ..Tester.new(), state: game_playing(round_with(waiting, jug: 250)) }
-}
-
-fn Tester.orders(self) -> List<Int> {
-  @state.round.line.waiting.map(customer => customer.cups_wanted)
 }
 
 test "Tab sends the front customer to the back, so the next cup fills an order" {
@@ -181,7 +138,7 @@ test "keys lead through a whole day, and late strokes don't dismiss a report" {
   for number in 1..=3 {
     expect tester.screen().contains("Round {number} of 3")
     tester.press("f")
-    while tester.state.screen is :playing { tester.state.tick() }
+    tester.run_out_round()
     tester.press("fjdk \r{left}{right}{up}{down}")
     expect tester.screen().contains("Cups served")
     tester.press("n")
@@ -194,20 +151,6 @@ test "keys lead through a whole day, and late strokes don't dismiss a report" {
   expect tester.screen().contains("You served 0 cups")
   tester.press("\r")
   expect tester.screen().contains("Round 1 of 3")
-}
-
-// The screen, with single spaces between its words.
-fn Tester.words(edit self) -> Text { @screen().words().list().join(" ") }
-
-// Plays the round that's being briefed, and leaves its report.
-fn Tester.earn(edit self, coins: Size) {
-  play_round_taking(edit @state, coins)
-  @press("n")
-}
-
-fn Tester.expect_purse_after(edit self, keys: Str, coins: Int) {
-  @press(keys)
-  expect @screen().contains("Your purse holds {coins} coins.")
 }
 
 test "the market lists each item's key, price and effect, and the crate only at the second" {
@@ -258,7 +201,7 @@ test "items are bought, refused and returned at two markets, and then the last r
   expect tester.screen().contains("You have 3 crates.")
 
   tester.press("f")
-  while tester.state.screen is :playing { tester.state.tick() }
+  tester.run_out_round()
   expect tester.screen().contains("The apples held 9,000 ml")
 }
 
@@ -333,11 +276,6 @@ test "Alt with a key counts as Esc and then that key, so Alt-X, Alt-R and Alt-Q 
   expect after_keys("\rf\x1bq").session.has_quit()
 }
 
-fn Tester.expect_words(edit self, phrases: [Str]) {
-  shown = @words()
-  expect phrases.filter(phrase => not shown.contains(phrase)) == []
-}
-
 test "P and then X closes the stall, with the clock and the customers as they were" {
   var tester = after_keys("\rf")
   tester.wait(13s)
@@ -402,12 +340,6 @@ test "the stall can be closed when the coach doesn't suggest it" {
   expect tester.screen().contains("Last apples: closed with 0:37 left")
 }
 
-fn Tester.close_early_taking(edit self, coins: Size) {
-  skip_to(edit @state, round_that_took(@state.round, coins, elapsed: 1500))
-  @press("px")
-  @expect_words(["closed with 1:00 left", "= {coins} coins"])
-}
-
 test "Morning stroll's blue ribbon needs 21 cups" {
   var tester = after_keys("\r")
   tester.expect_words(["white ribbon: 9 cups ★ red ribbon: 15 cups ★ blue ribbon: 21 cups"])
@@ -427,10 +359,10 @@ test "a try that's closed early and retried earns nothing, and the next has its 
   tester.close_early_taking(40)
   tester.press("r")
 
-  var patient = Tester { ..Tester.new(), state: tester.state }
+  var patient = Tester.new(tester.state)
   patient.press("f")
   patient.expect_words(["Noon rush", "2:00"])
-  while patient.state.screen is :playing { patient.state.tick() }
+  patient.run_out_round()
   expect patient.state.round.elapsed == round.length
 
   tester.close_early_taking(30)
@@ -444,7 +376,7 @@ test "closing a moment before a burst spares the cloth, and leaves the wheel as 
   left_open.tick()
   expect left_open.mill.press.bursts == 1
 
-  var tester = Tester { ..Tester.new(), state: game_playing(paused) }
+  var tester = Tester.new(game_playing(paused))
   tester.press("px")
   tester.wait(1s)
   tester.expect_words([
@@ -464,34 +396,9 @@ test "closing early pours the jug's full cups for the line, and they pay" {
 
 test "after a stray X or C and a pause, a round still runs its full time" {
   var tester = after_keys("xc\rxcfxcpcpxc")
-  while tester.state.screen is :playing { tester.state.tick() }
+  tester.run_out_round()
   tester.press("xc")
   expect tester.screen().contains("Morning stroll: time's up!")
-}
-
-// Goes there by the game's own methods. The round has a crushed batch, and is in middle gear.
-fn Tester.at(screen: Screen) -> Tester {
-  var tester = Tester.new()
-  edit state = tester.state
-  while state.screen != screen {
-    if state.screen is not :playing {
-      state.proceed()
-      if state.screen is :playing { crush_a_batch(edit state) }
-    } else if screen is :paused {
-      state.pause()
-    } else {
-      state.tick()
-    }
-  }
-
-  tester
-}
-
-fn crush_a_batch(edit state: Game) {
-  rider = Player { fineness: 100, changes_gear: false }
-  while state.round.mill.grinder.fineness() is none { rider.play_game_tick(edit state) }
-
-  state.act(:shift_up)
 }
 
 // The keys as README.md and each screen's last line give them.
@@ -544,7 +451,7 @@ test "on every screen, each key does what's documented, and the rest do nothing"
   for byte in u8(' ')..=u8('~') { keys.push(("{Char(byte.lower_ascii())}", :char(Char(byte)))) }
 
   for (name, key) in keys {
-    var tester = Tester { ..Tester.new(), state: start }, expected = copy start
+    var tester = Tester.new(start), expected = copy start
     tester.session.send_event(:key(key, :plain))
     _ = tester.screen()
     do_as_documented(edit expected, name)
@@ -568,18 +475,10 @@ fn single_keys() -> List<Text> {
   keys
 }
 
-// The program is still running, and the round goes on from where it was, after P if it's paused.
-fn Tester.can_go_on_with(edit self, start: Game) -> Bool {
-  if @state.screen is :paused { @press("p") }
-  not @session.has_quit()
-    and @state.screen is :playing
-    and @state.round.elapsed == start.round.elapsed
-}
-
 test "during play, no key by itself ends the round or the program" {
   start = Tester.at(:playing).state
   harmful = single_keys().filter(key => {
-    var tester = Tester { ..Tester.new(), state: start }
+    var tester = Tester.new(start)
     tester.press(key)
     not tester.can_go_on_with(start)
   })
@@ -605,7 +504,7 @@ test "no arrow ends the round or the program, in whatever pieces it arrives" {
   letters = if prefix.size == 2 { "ABCDabcd" } else { "ABCD" }
   arrivals = letters.char_list().flat_map(letter => ways_to_split("{prefix}{letter}"))
   harmful = arrivals.filter(pieces => {
-    var tester = Tester { ..Tester.new(), state: start }
+    var tester = Tester.new(start)
     for piece in pieces { tester.press(piece) }
     not tester.can_go_on_with(start)
   })
@@ -642,7 +541,7 @@ test "a round that's played by keys goes as the rules say, and its report is sho
     }
   }
 
-  shown = tester.screen().words().list().join(" ")
+  shown = tester.words()
   expect shown.contains("blue ribbon Cups served {twin.line.cups_served} ")
   expect shown.contains("Orders filled {twin.line.satisfied} of 20 ")
 
