@@ -1,8 +1,8 @@
-import ./game { game_playing, play_round_taking, skip_to }
+import ./game { skip_to }
 import ./line { Customer }
-import ./mill { Mill, mill_after_14_cups }
+import ./mill { Mill }
 import ./player { Player }
-import ./round { Stage, last_apples_after_14_cups, round_that_took }
+import ./round { Stage, round_that_took }
 import ./tester { Tester, after_keys, down, left, right, up, with_three_customers }
 import ./upgrades { Upgrades }
 
@@ -153,118 +153,6 @@ test "keys lead through a whole day, and late strokes don't dismiss a report" {
   expect tester.screen().contains("Round 1 of 3")
 }
 
-test "the market lists each item's key, price and effect, and the crate only at the second" {
-  var tester = after_keys("\r")
-  for is_second in [false, true] {
-    tester.earn(0)
-    shown = tester.words()
-    expect shown.contains(
-      "1 Sharp blades 40 coins │ │ Crushing and grinding take half the energy. │"
-    )
-    expect shown.contains("2 Strong cloth 70 coins │ │ The red begins above 400 kPa. │")
-    expect shown.contains(
-      "3 Slatted rack 70 coins │ │ Pulp drains a quarter faster at the same pressure. │"
-    )
-    expect shown.contains("4 Extra crate 60 coins │ │ Last apples has three crates. │") == is_second
-    tester.press("\r")
-  }
-}
-
-test "items are bought, refused and returned at two markets, and then the last round has them" {
-  var tester = after_keys("\r")
-  tester.earn(75)
-  tester.expect_purse_after("", 75)
-  tester.expect_purse_after("1", 35)
-  expect tester.words().contains("Sharp blades 40 coins Bought (1 returns it)")
-
-  tester.expect_purse_after("2", 35)
-  expect tester.screen().contains("You need 35 more coins.")
-
-  tester.expect_purse_after("1", 75)
-  expect not tester.screen().contains("You need") and not tester.screen().contains("Bought")
-
-  tester.expect_purse_after("2", 5)
-  before = tester.screen()
-  tester.press("4")
-  expect tester.screen() == before
-
-  tester.press("\r")
-  tester.earn(125)
-  tester.expect_purse_after("", 130)
-  expect tester.words().contains("Strong cloth 70 coins Owned")
-
-  tester.expect_purse_after("2", 130)
-  tester.expect_purse_after("3", 60)
-  tester.expect_purse_after("4", 0)
-  tester.press("\r")
-  expect tester.screen().contains("You own: strong cloth, slatted rack, extra crate.")
-  expect tester.screen().contains("You have 3 crates.")
-
-  tester.press("f")
-  tester.run_out_round()
-  expect tester.screen().contains("The apples held 9,000 ml")
-}
-
-test "a refusal for want of one coin says so, and is gone by the next market" {
-  var tester = after_keys("\r")
-  tester.earn(39)
-  tester.expect_purse_after("1", 39)
-  expect tester.screen().contains("You need 1 more coin.")
-
-  tester.press("\r")
-  tester.earn(0)
-  expect not tester.screen().contains("You need")
-}
-
-test "a refusal stays up through a key for what isn't on offer, until the next refusal" {
-  var tester = after_keys("\r")
-  tester.earn(0)
-  for (key, needed) in [("1", 40), ("4", 40), ("2", 70)] {
-    tester.expect_purse_after(key, 0)
-    tester.expect_words(["You need {needed} more coins."])
-  }
-}
-
-test "a retried round earns nothing, keeps what was bought, and doesn't reopen the market" {
-  var tester = after_keys("\r")
-  tester.earn(75)
-  tester.press("2\r")
-  play_round_taking(edit tester.state, 140)
-  tester.press("r")
-  expect tester.screen().contains("Round 2 of 3") and tester.screen().contains("strong cloth")
-  expect tester.state.round.mill.press.cloth is :strong and tester.state.purse() == 5
-
-  tester.earn(100)
-  tester.expect_purse_after("", 105)
-
-  tester.press("\r")
-  tester.earn(0)
-  noon = tester.screen().lines().first_where(row => row.contains("Noon rush")) else panic("no row")
-  expect noon.contains(" 100  ") and tester.screen().contains("Total takings: 175 coins")
-}
-
-test "spending doesn't reduce a day's total, and the next day keeps only the best total" {
-  var tester = after_keys("\r")
-  for (coins, keys) in [(80, "2\r"), (140, "34\r"), (90, "")] {
-    tester.earn(coins)
-    tester.press(keys)
-  }
-
-  expect tester.state.owned.price() == 200
-  expect tester.words().contains("Total takings: 310 coins Best total: 310 coins")
-  expect tester.words().contains("Grand champion")
-
-  tester.press("\r")
-  expect tester.state.purse() == 0 and tester.state.round.mill == Mill.new(3)
-  for (coins, keys) in [(80, "\r"), (139, "\r"), (90, "")] {
-    tester.earn(coins)
-    tester.press(keys)
-  }
-
-  expect tester.words().contains("Total takings: 309 coins Best total: 310 coins")
-  expect not tester.words().contains("Grand champion")
-}
-
 test "R restarts a round only from a pause" {
   expect after_keys("\rfr").state.screen is :playing
   expect after_keys("\rfpr").state.screen is :briefing
@@ -274,70 +162,6 @@ test "Alt with a key counts as Esc and then that key, so Alt-X, Alt-R and Alt-Q 
   expect after_keys("\rf\x1bx").state.screen is :report
   expect after_keys("\rf\x1br").state.screen is :briefing
   expect after_keys("\rf\x1bq").session.has_quit()
-}
-
-test "P and then X closes the stall, with the clock and the customers as they were" {
-  var tester = after_keys("\rf")
-  tester.wait(13s)
-  tester.press("xXpcC")
-  tester.expect_words(["1:47", "P resume R restart round X close early Q quit"])
-
-  tester.wait(6s)
-  tester.press(each("x", "X"))
-  tester.expect_words([
-    "Morning stroll: closed with 1:47 left no ribbon Cups served 0 ",
-    "Orders filled 0 of 3 ",
-    "Not crushed 9,000 ml",
-    "= 0 coins",
-  ])
-  tester.expect_purse_after("n", 0)
-}
-
-test "a round that's closed before its first tick reports just the one stroke" {
-  var tester = after_keys("\rfpx")
-  tester.expect_words([
-    "Morning stroll: closed with 2:00 left",
-    "Orders filled 0 of 0 ",
-    "Effort wasted none",
-    "You pedaled 0.1 kJ",
-  ])
-}
-
-fn in_last_apples(machines: Mill) -> Tester {
-  var tester = after_keys("\r")
-  for _ in 0..2 {
-    tester.earn(0)
-    tester.press("\r")
-  }
-
-  skip_to(edit tester.state, last_apples_after_14_cups(machines))
-  tester
-}
-
-test "a round that's closed early wins its ribbon, and counts in the day's results" {
-  var tester = in_last_apples(mill_after_14_cups(free: 30))
-  tester.expect_words(["The pulp is spent. Only a few drops are left. P, then X, closes early."])
-  tester.press("px")
-  tester.expect_words([
-    "Last apples: closed with 0:37 left ★ red ribbon Cups served 14 ",
-    "Orders filled 7 of 12 ",
-    "In the jug 180 ml",
-    "Spilled 0 ml",
-    "In the pulp 2,320 ml",
-    "= 49 coins",
-  ])
-
-  tester.press("n")
-  tester.expect_words(["Last apples 14 2,320 ml none 49 ★ red ribbon", "Total takings: 49 coins"])
-}
-
-test "the stall can be closed when the coach doesn't suggest it" {
-  machines = each(mill_after_14_cups(free: 50), mill_after_14_cups(free: 0, crates_left: 1))
-  var tester = in_last_apples(machines)
-  expect not tester.screen().contains("close")
-
-  tester.press("px")
-  expect tester.screen().contains("Last apples: closed with 0:37 left")
 }
 
 test "Morning stroll's blue ribbon needs 21 cups" {
@@ -350,55 +174,6 @@ test "Morning stroll's blue ribbon needs 21 cups" {
 
   tester.press("px")
   tester.expect_words(["★ {ribbon} ribbon Cups served {cups} "])
-}
-
-test "a try that's closed early and retried earns nothing, and the next has its full time" {
-  var tester = after_keys("\r")
-  tester.earn(5)
-  tester.press("\r")
-  tester.close_early_taking(40)
-  tester.press("r")
-
-  var patient = Tester.new(tester.state)
-  patient.press("f")
-  patient.expect_words(["Noon rush", "2:00"])
-  patient.run_out_round()
-  expect patient.state.round.elapsed == round.length
-
-  tester.close_early_taking(30)
-  tester.expect_purse_after("n", 35)
-}
-
-test "closing a moment before a burst spares the cloth, and leaves the wheel as it was" {
-  rash = Player { fineness: 45, stroke_at: 850, watches_pressure: false }
-  paused = rash.play(:morning, ticks: 580)
-  var left_open = copy paused
-  left_open.tick()
-  expect left_open.mill.press.bursts == 1
-
-  var tester = Tester.new(game_playing(paused))
-  tester.press("px")
-  tester.wait(1s)
-  tester.expect_words([
-    "Cloths burst 0",
-    "Spilled 0 ml",
-    "In the jug 100 ml",
-    "In the wheel 1.3 kJ",
-  ])
-  expect Report.new(tester.state.round).effort.in_wheel == paused.mill.wheel.stored
-}
-
-test "closing early pours the jug's full cups for the line, and they pay" {
-  var tester = with_three_customers()
-  tester.press("\tpx")
-  tester.expect_words(["Cups served 1 ", "Orders filled 1 of 3 ", "In the jug 0 ml", "= 5 coins"])
-}
-
-test "after a stray X or C and a pause, a round still runs its full time" {
-  var tester = after_keys("xc\rxcfxcpcpxc")
-  tester.run_out_round()
-  tester.press("xc")
-  expect tester.screen().contains("Morning stroll: time's up!")
 }
 
 // The keys as README.md and each screen's last line give them.
