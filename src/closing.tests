@@ -1,9 +1,9 @@
 // Closing the stall early, by keys.
 import ./game { game_playing, skip_to }
-import ./mill { Mill, mill_after_14_cups }
+import ./mill { Mill, mill_with_slack_press }
 import ./player { Player }
 import ./report { Report }
-import ./round { last_apples_after_14_cups }
+import ./round { late_in_last_apples }
 import ./tester { Tester, after_keys, with_three_customers }
 
 test "P and then X closes the stall, with the clock and the customers as they were" {
@@ -40,12 +40,12 @@ fn in_last_apples(machines: Mill) -> Tester {
     tester.press("\r")
   }
 
-  skip_to(edit tester.state, last_apples_after_14_cups(machines))
+  skip_to(edit tester.state, late_in_last_apples(machines))
   tester
 }
 
 test "a round that's closed early wins its ribbon, and counts in the day's results" {
-  var tester = in_last_apples(mill_after_14_cups(free: 30))
+  var tester = in_last_apples(mill_with_slack_press(free: 30, jug: 180, cups_served: 14))
   tester.expect_words(["The pulp is spent. Only a few drops are left. P, then X, closes early."])
   tester.press("px")
   tester.expect_words([
@@ -62,7 +62,10 @@ test "a round that's closed early wins its ribbon, and counts in the day's resul
 }
 
 test "the stall can be closed when the coach doesn't suggest it" {
-  machines = each(mill_after_14_cups(free: 50), mill_after_14_cups(free: 0, crates_left: 1))
+  machines = each(
+    mill_with_slack_press(free: 50, jug: 180, cups_served: 14),
+    mill_with_slack_press(free: 0, jug: 180, cups_served: 7, crates_left: 1),
+  )
   var tester = in_last_apples(machines)
   expect not tester.screen().contains("close")
 

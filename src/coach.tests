@@ -1,5 +1,5 @@
 import ./bike
-import ./mill { Action, mill_after_14_cups, mill_on_last_batch }
+import ./mill { Action, mill_on_last_batch, mill_with_slack_press }
 import ./player { Player }
 import ./press
 import ./report { Report }
@@ -138,7 +138,7 @@ test advice_at_100_kpa {
 }
 
 fn advice_with_no_apples(jug: pulp.Juice, free: pulp.BatchJuice) -> Text {
-  advice(mill_after_14_cups(free, jug: jug)).words
+  advice(mill_with_slack_press(free, jug)).words
 }
 
 test advice_with_no_apples {
@@ -208,7 +208,6 @@ test "warnings come before the news that the pulp is spent" {
 fn advice_with_strong_cloth(belt: mill.Machine, pressure: pulp.Pressure) -> Advice {
   var machines = mill_on_last_batch(1000, pressure, :strong)
   if belt is :grinder { machines.act(:throw_belt) }
-  expect machines.press.pressure == pressure
   advice(machines)
 }
 

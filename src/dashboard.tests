@@ -1,7 +1,6 @@
 import ./bike { Foot, bike_at }
 import ./player { Player }
-import ./press { Cloth }
-import ./pulp { Pulp }
+import ./press { Cloth, press_at }
 import ./round { Stage }
 import ./upgrades { Upgrades }
 import ./words { single_spaced }
@@ -39,15 +38,8 @@ fn read_gauge(frame: Frame) -> SeenGauge {
 }
 
 fn gauge_at(pressure: Int, cloth: Cloth = :plain) -> SeenGauge {
-  var machine = Press.new(cloth), frame = paint.blank_screen()
-  _ = machine.load(Pulp.of_crate(50))
-  _ = machine.squeeze(pressure / 2)
-  for energy in 1..=3 {
-    if machine.pressure < pressure { _ = machine.squeeze(energy) }
-  }
-
-  expect machine.pressure == pressure
-  draw_press(edit frame, machine)
+  var frame = paint.blank_screen()
+  draw_press(edit frame, press_at(pressure, cloth))
   read_gauge(frame)
 }
 

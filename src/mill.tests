@@ -1,16 +1,28 @@
 import ./grinder { Blades }
-import ./press { Cloth }
+import ./press { Cloth, press_at }
 import ./ticks
-import ./wheel { Stroke }
+import ./wheel { Energy, Stroke }
+
+// Mill claims that its wheel has paid for each crushed crate, and half a millijoule for each pascal
+// in the press. So a mill that's built by hand needs a wheel whose account shows that work.
+fn wheel_that_paid_for(
+  crushed: Size,
+  blades: Blades = :plain,
+  pressure: pulp.Pressure = 0,
+  stored: Energy = 0,
+) -> Wheel {
+  work = crushed * blades.crushing_work + pressure.ceil_div(2)
+  var wheel = Wheel.new()
+  wheel.push(Stroke { delivered: work + stored })
+  wheel.spend(work, work)
+  wheel
+}
 
 // Its jug holds this much, which came from its first crate. Nothing is moving.
 pub fn mill_with_juice(crates: Size, jug: Juice) -> Mill {
-  var wheel = Wheel.new()
-  wheel.push(Stroke { delivered: Blades.plain.crushing_work })
-  wheel.spend(Blades.plain.crushing_work, Blades.plain.crushing_work)
   Mill {
     ..Mill.new(crates),
-    wheel,
+    wheel: wheel_that_paid_for(crushed: 1),
     grinder: Grinder.new(crates - 1),
     jug,
     discarded: crate_juice - jug,
@@ -19,13 +31,9 @@ pub fn mill_with_juice(crates: Size, jug: Juice) -> Mill {
 
 // Every crate has been crushed and thrown out, and this much of their juice was served.
 pub fn mill_used_up(fresh: Mill, served: Juice) -> Mill {
-  var wheel = Wheel.new()
-  work = fresh.crates_delivered * fresh.grinder.blades.crushing_work
-  wheel.push(Stroke { delivered: work })
-  wheel.spend(work, work)
   Mill {
     ..fresh,
-    wheel,
+    wheel: wheel_that_paid_for(fresh.crates_delivered, fresh.grinder.blades),
     grinder: Grinder.new(0, fresh.grinder.blades),
     served,
     discarded: fresh.crates_delivered * crate_juice - served,
@@ -38,25 +46,34 @@ pub fn mill_on_last_batch(
   pressure: pulp.Pressure,
   cloth: Cloth = :plain,
 ) -> Mill {
-  var press = Press.new(cloth), wheel = Wheel.new()
-  _ = press.load(Pulp { fineness: 0, free, bound: crate_juice - free })
-  work = Blades.plain.crushing_work + press.squeeze(pressure / 2)
-  wheel.push(Stroke { delivered: work + 640_000 })
-  wheel.spend(work, work)
-  Mill { ..Mill.new(1), wheel, belt: :press, grinder: Grinder.new(0), press }
+  Mill {
+    ..Mill.new(1),
+    wheel: wheel_that_paid_for(crushed: 1, pressure: pressure, stored: 640_000),
+    belt: :press,
+    grinder: Grinder.new(0),
+    press: press_at(pressure, cloth, batch: Pulp { fineness: 0, free, bound: crate_juice - free }),
+  }
 }
 
-// Of its two crates, 14 cups have been served. The press is slack.
-pub fn mill_after_14_cups(free: pulp.BatchJuice, crates_left: Size = 0, jug: Juice = 180) -> Mill {
-  used = mill_used_up(Mill.new(2 + crates_left), 14 * cup)
-  var press = Press.new()
-  _ = press.load(Pulp { ..Pulp.of_crate(60), free })
+// It was given two crates, as in Last apples. The batch in its press can give `free`, and whatever
+// juice isn't accounted for was thrown out with the pulp.
+pub fn mill_with_slack_press(
+  free: pulp.BatchJuice,
+  jug: Juice = 0,
+  cups_served: Size = 0,
+  crates_left: Size = 0,
+) -> Mill {
+  crushed = 2 - crates_left
+  press = press_at(0, batch: Pulp { ..Pulp.of_crate(60), free })
+  served = cups_served * cup
   Mill {
-    ..used,
+    ..Mill.new(2),
+    wheel: wheel_that_paid_for(crushed),
     grinder: Grinder.new(crates_left),
     press,
     jug,
-    discarded: used.discarded - jug - press.juice() - crates_left * crate_juice,
+    served,
+    discarded: crushed * crate_juice - served - jug - press.juice(),
   }
 }
 

@@ -6,9 +6,13 @@ fn press_with(fineness: Fineness) -> Press {
   press
 }
 
-// It holds a fresh batch at 0%.
-fn press_at(pressure: Pressure, cloth: Cloth = :plain, rack: Rack = :plain) -> Press {
-  Press { cloth, rack, pulp: Pulp.of_crate(0), pressure }
+pub fn press_at(
+  pressure: Pressure,
+  cloth: Cloth = :plain,
+  rack: Rack = :plain,
+  batch: Pulp = Pulp.of_crate(0),
+) -> Press {
+  Press { cloth, rack, pulp: batch, pressure }
 }
 
 // Turns the screw at a steady speed, and stops early if the cloth bursts.
@@ -28,6 +32,12 @@ fn Press.run(edit self, rpm: Size, seconds: Int) -> Outflow {
 test "nothing runs until the pulp is squeezed" {
   var press = press_with(0)
   expect press.run(0, 10) == Outflow {}
+}
+
+test "from slack, each millijoule raises the pressure by two pascals" {
+  var press = press_at(0, each(Cloth.all))
+  energy = each(1, 100_000, 200_001, 750_000)
+  expect press.squeeze(energy) == energy and press.pressure == 2 * energy
 }
 
 test "juice goes on running after the screw stops, while the pressure falls" {

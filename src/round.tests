@@ -17,11 +17,12 @@ pub fn round_that_took(fresh: Round, coins: Size, elapsed: Size = length - 1) ->
   played
 }
 
-// Last apples with 0:37 left. Of its 12 customers, 7 have had two cups each.
-pub fn last_apples_after_14_cups(machines: Mill) -> Round {
+// Last apples with 0:37 left. Twelve customers have come for two cups each, and have had those that
+// the mill has served.
+pub fn late_in_last_apples(machines: Mill) -> Round {
   var line = line_wanting(List.filled(12, Order(2)))
-  for _ in 0..14 { line.serve() }
-  Round { stage: :evening, mill: machines, line, elapsed: 83 * ticks.per_second }
+  for _ in 0..machines.served / cup { line.serve() }
+  Round { stage: :evening, mill: machines, line, elapsed: length - 37 * ticks.per_second }
 }
 
 test "a round lasts two minutes, and then nothing changes" {
