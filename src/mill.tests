@@ -1,5 +1,5 @@
 import ./grinder { Blades }
-import ./press { Cloth, press_at }
+import ./press { Cloth, press_after_bursts, press_at }
 import ./ticks
 import ./wheel { Energy, Stroke }
 
@@ -30,11 +30,12 @@ pub fn mill_with_juice(crates: Size, jug: Juice) -> Mill {
 }
 
 // Every crate has been crushed and thrown out, and this much of their juice was served.
-pub fn mill_used_up(fresh: Mill, served: Juice) -> Mill {
+pub fn mill_used_up(fresh: Mill, served: Juice, bursts: Size) -> Mill {
   Mill {
     ..fresh,
     wheel: wheel_that_paid_for(fresh.crates_delivered, fresh.grinder.blades),
     grinder: Grinder.new(0, fresh.grinder.blades),
+    press: press_after_bursts(fresh.press, bursts),
     served,
     discarded: fresh.crates_delivered * crate_juice - served,
   }

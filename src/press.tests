@@ -15,6 +15,8 @@ pub fn press_at(
   Press { cloth, rack, pulp: batch, pressure }
 }
 
+pub fn press_after_bursts(fresh: Press, bursts: Size) -> Press { Press { ..fresh, bursts } }
+
 // Turns the screw at a steady speed, and stops early if the cloth bursts.
 fn Press.run(edit self, rpm: Size, seconds: Int) -> Outflow {
   var total = Outflow {}

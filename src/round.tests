@@ -7,14 +7,44 @@ pub fn round_with(line: Line, jug: Size) -> Round {
   Round { stage: :morning, mill: mill_with_juice(3, jug), line, elapsed: 1 }
 }
 
+data Sales { cups: Size, orders_filled: Size, bursts: Size }
+
+// The fewest cups that take exactly this much, at 2 coins a cup, 3 an order and 5 off for a burst.
+// Some totals, such as 1 and 3, can't be had without a burst.
+fn sales_worth(coins: Size) -> Sales {
+  var cups = 0
+  loop {
+    for bursts in 0..=1 {
+      for orders_filled in 0..=cups {
+        if 2 * cups + 3 * orders_filled - 5 * bursts == coins {
+          return Sales { cups, orders_filled, bursts }
+        }
+      }
+    }
+
+    cups += 1
+  }
+}
+
 // Skips to a later tick of a fresh round, which has taken this much.
 pub fn round_that_took(fresh: Round, coins: Size, elapsed: Size = length - 1) -> Round {
-  var line = line_wanting(List.filled(coins / 5, Order(1)) + [3])
-  for _ in 0..coins / 5 + coins % 5 / 2 { line.serve() }
-  played = Round { ..fresh, mill: mill_used_up(fresh.mill, line.cups_served * cup), line, elapsed }
+  Sales { cups, orders_filled, bursts } = sales_worth(coins)
 
+  // Everyone gets one cup. That fills the orders for one, and those who want two wait at the back.
+  var line = line_wanting(List.filled_by(cups, place => if place < orders_filled { 1 } else { 2 }))
+  for place in 0..cups {
+    line.serve()
+    if place >= orders_filled { line.send_front_back() }
+  }
+
+  played = Round { ..fresh, mill: mill_used_up(fresh.mill, cups * cup, bursts), line, elapsed }
   expect played.takings().total() == coins
   played
+}
+
+test "a round can be built for any takings up to 400 coins" {
+  coins = each(0..=400)
+  expect round_that_took(Round.new(:noon, 1), coins).takings().total() == coins
 }
 
 // Last apples with 0:37 left. Twelve customers have come for two cups each, and have had those that
