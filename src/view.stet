@@ -34,15 +34,27 @@ table key_help(screen: Screen) -> Str {
   :results  => "Enter play again   Q quit"
 }
 
+// What came of a key. One that's `ignored` means nothing on this screen.
+type Response = handled | ignored | quit
+
 pub fn show(edit state: Game) {
   ui.with_size((columns, rows) => {
     has_room = columns >= paint.columns and rows >= paint.rows
-    if has_room { play(edit state) } else { ask_for_room() }
+    ui.intercept_keys(event => {
+      key = plain_key(event) else return false
+      response = if has_room { handle_key(edit state, key) } else { handle_key_without_room(key) }
+      if response is :quit { ui.quit() }
+      response is not :ignored
+    })
 
-    // Q is next to Tab, so it mustn't quit while the round is running.
-    if has_room and state.screen is :playing { return }
-    if ui.is_pressed(:char('q')) or ui.is_pressed(:char('Q')) { ui.quit() }
+    if has_room { play(edit state) } else { ask_for_room() }
   })
+}
+
+// A capital counts as its small letter, so that Caps Lock changes nothing.
+fn plain_key(event: tui.Event) -> tui.Key? {
+  :key(key, :plain) = event else return none
+  if key is :char(letter) { :char(letter.lower_ascii()) } else { key }
 }
 
 fn ask_for_room() {
@@ -52,11 +64,6 @@ fn ask_for_room() {
 }
 
 fn play(edit state: Game) {
-  ui.intercept_keys(event => {
-    :key(key, :plain) = event else return false
-    handle_key(edit state, if key is :char(letter) { :char(letter.lower_ascii()) } else { key })
-  })
-
   if state.screen is :playing and ui.every("tick", ticks.length) { state.tick() }
 
   ui.canvas((edit frame) => {
@@ -74,8 +81,13 @@ spec fn foot_on(key: tui.Key) -> Foot? {
   }
 }
 
-// Returns false if the key means nothing on this screen.
-fn handle_key(edit state: Game, key: tui.Key) -> Bool {
+// The game stands still while the window is too small, so Q quits even in mid-round.
+table handle_key_without_room(key: tui.Key) -> Response {
+  :char('q') => :quit
+  else       => :ignored
+}
+
+fn handle_key(edit state: Game, key: tui.Key) -> Response {
   spec was = (old state).round.mill
 
   // No key drives a machine, and only a pedal's key adds energy: one stroke, with its own foot.
@@ -89,6 +101,9 @@ fn handle_key(edit state: Game, key: tui.Key) -> Bool {
     state.screen is :playing | :paused and state.round.elapsed == old state.round.elapsed
   }
 
+  // Q asks to quit, except during play. No other key does.
+  claim (result is :quit) == (key is :char('q') and old state.screen is not :playing)
+
   // X closes the stall during a pause. No other key does, and X does nothing on any other screen.
   spec is_closing = old state.screen is :paused and key is :char('x')
   claim if is_closing {
@@ -99,7 +114,11 @@ fn handle_key(edit state: Game, key: tui.Key) -> Bool {
     state.round.is_fresh() or state.round.is_closed_early == old state.round.is_closed_early
   }
 
-  claim if key is :char('x') | :char('c') and not is_closing { identical(state, old state) }
+  claim if key is :char('x') and not is_closing { identical(state, old state) }
+
+  // C has to stay unused, since a → whose bytes arrive apart reads as Esc, which pauses, and then
+  // C.
+  claim if key is :char('c') { identical(state, old state) }
 
   // No key adds, drops or changes a customer in a round that goes on, and only Tab moves one.
   spec waiting = (old state).round.line.waiting
@@ -110,6 +129,9 @@ fn handle_key(edit state: Game, key: tui.Key) -> Bool {
   }
 
   match (state.screen, key) {
+    // Q is next to Tab, so it mustn't quit while the round is running.
+    (:playing, :char('q')) => return :ignored
+    (_, :char('q')) => return :quit
     (:title | :market | :results, :enter) => state.proceed()
     (:playing, :char('p') | :escape) => state.pause()
     (:playing, :tab) => state.send_front_back()
@@ -120,18 +142,18 @@ fn handle_key(edit state: Game, key: tui.Key) -> Bool {
     (:report, :char('n')) => state.proceed()
     (:paused | :report, :char('r')) => state.retry()
     (:market, :char(typed)) => {
-      item = Item.all.first_where(listed => listed.key == typed) else return false
+      item = Item.all.first_where(listed => listed.key == typed) else return :ignored
       state.trade(item)
     }
     (:briefing | :playing, _) => {
-      action = action_for(key) else return false
+      action = action_for(key) else return :ignored
       if state.screen is :briefing and action is :pedal(_) { state.proceed() }
       state.act(action)
     }
-    else => return false
+    else => return :ignored
   }
 
-  true
+  :handled
 }
 
 fn draw(state: Game) -> Frame {

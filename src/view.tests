@@ -61,7 +61,7 @@ test "a window that's too small holds the game, and can still be quit" {
   expect tester.screen().contains("80 columns")
 
   tester.wait(1s)
-  tester.press("q")
+  tester.press(each("q", "Q"))
   expect tester.state.round.elapsed == 0 and tester.session.has_quit()
 }
 
