@@ -77,7 +77,7 @@ pub fn Bike.next_foot(self) -> Foot {
   if @last_foot == :left { :right } else { :left }
 }
 
-pub fn Bike.is_overdue(self) -> Bool { @phase > beat + leeway }
+fn Bike.is_overdue(self) -> Bool { @phase > beat + leeway }
 
 pub fn Bike.is_resting(self) -> Bool { @phase == max_phase }
 

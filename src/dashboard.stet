@@ -124,8 +124,8 @@ fn draw_beat(edit frame: Frame, left: Int, pedals: Bike) {
     column = left + 2 + (if next is :right { step } else { track_width - 1 - step })
     if step == track_step(pedals.phase) {
       // Its shape has to show a late stroke too, since a terminal may not show the color.
-      marker = if pedals.timing(next) is :late { "!" } else { "█" }
-      write(edit frame, column, top + 1, marker, if pedals.is_overdue() { amber } else { cream })
+      (marker, color) = if pedals.timing(next) is :late { ("!", amber) } else { ("█", cream) }
+      write(edit frame, column, top + 1, marker, color)
     } else if step > track_step(bike.beat - bike.leeway) {
       write(edit frame, column, top + 1, "▒", green)
     } else {

@@ -8,7 +8,6 @@ import ./report { Report, coins_earned, total_takings }
 import ./round { Round, Stage, is_closed_as_it_stood }
 import ./takings { Coins }
 import ./upgrades { Item, Upgrades }
-import ./takings { Coins }
 
 pub type Screen = title | briefing | playing | paused | report | market | results
 

@@ -28,6 +28,9 @@ const juice: Ink = 214
 const cloth: Ink = 230
 const glass: Ink = 195
 const denim: Ink = 19
+const shaded_denim: Ink = 17
+const leather: Ink = 220
+const stitching: Ink = 166
 const skin: Ink = 223
 const grass: Ink = 64
 const alarm: Ink = 196
@@ -136,7 +139,7 @@ fn draw_bike(edit picture: Picture, pedals: Bike) {
   half_turn = 180 * min(pedals.phase, bike.beat) / bike.beat
   degrees = half_turn + (if pedals.last_foot == :left { 90 } else { 270 })
 
-  draw_leg(edit picture, hip, on_circle(crank, 2, degrees + 180), 17)
+  draw_leg(edit picture, hip, on_circle(crank, 2, degrees + 180), shaded_denim)
   picture.line(crank, (hub.0 - 8, 20), steel)
   picture.line(hip, (7, ground - 1), iron)
   picture.line((11, 14), (11, ground - 1), iron)
@@ -196,7 +199,7 @@ fn draw_belt(edit picture: Picture, pulley: Point, degrees: Int) {
   coming = points_between((pulley.0, pulley.1 + 1), (hub.0, hub.1 + 1))
   for index, (x, y) in going + coming {
     is_stitch = (index - degrees / 15).floor_mod(5) == 0
-    picture.dot(x, y, if is_stitch { 166 } else { 220 })
+    picture.dot(x, y, if is_stitch { stitching } else { leather })
   }
 
   for (x, y) in [hub, grinder_pulley, press_pulley] {
