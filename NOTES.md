@@ -1,7 +1,7 @@
 # Notes
 
 ## Rules that must always hold
-These hold whatever I've bought.
+All but the last hold whatever I've bought.
 
 1. The machines use only energy that I pedaled into the wheel, and only the one with the belt gets any. That includes all the pressure that the press gains, even on spent pulp.
 2. Juice served, stored, spilled and left in the pulp always equals what the apples held.
@@ -14,11 +14,12 @@ These hold whatever I've bought.
 9. Tab never adds, drops or changes a customer.
 10. Closing early never gives me energy or juice that I hadn't made by then, and closing when the coach suggests it never costs me a cup or a coin.
 11. During play, no key pressed by itself ends the round or the program, and nor does an arrow that arrives in pieces.
-12. Keeping the rhythm can win every blue ribbon, with no need to buy anything.
+12. With nothing bought, keeping the rhythm can win every blue ribbon.
 
 ## Other rules
 
-### Pedaling
+### Keys and pedaling
+- A capital counts as its small letter. An arrow with Shift or Ctrl does nothing, so long as it arrives whole.
 - A stroke within 30% of the beat counts in full. An earlier one delivers 40%, and a later one 70%. A stroke before the beat is also smaller, in proportion.
 - Above 80 turns of the pedals a minute, a growing part of each stroke is wasted, and at 110 all of it. A stroke is judged in the lowest gear that the pedals turned in since the last stroke or rest, so shifting up saves only the next one.
 - The beat's marker is a solid block until it turns to `!`, on every terminal. It turns amber at the same moment, but only with 256 colors.
@@ -35,7 +36,7 @@ These hold whatever I've bought.
 - Customers order one to three cups, and leave when their patience runs out. Cups from an unfinished order still count.
 - While anyone waits, the screen says what the front customer wants and when they'll leave, with the seconds rounded up. The cups above a customer turn red with less than 8 seconds left.
 - Tab does nothing with fewer than two in line, or while the game is paused.
-- A round starts at the first stroke. Its clock rounds up to the second, and is red from 0:15.
+- The clock rounds up to the second, and is red from 0:15.
 - The game stands still while the window is too small.
 - A cloth that's strained when I close early doesn't burst.
 

@@ -122,6 +122,22 @@ test "keys lead through a whole day, and late strokes don't dismiss a report" {
   expect tester.screen().contains("Round 1 of 3")
 }
 
+test "README.md's steps lead from the title screen to a first cup" {
+  var tester = after_keys("\r")
+  tester.expect_words(["Round 1 of 3", "Morning stroll"])
+
+  tester.press("f")
+  tester.expect_words(["Crushing apples"])
+  tester.pedal_until("Ready: coarse")
+  expect tester.state.round.elapsed / ticks.per_second == 10
+
+  tester.press("\r ")
+  tester.expect_words(["Press ══ BELT"])
+  tester.pedal_until("Cups 1 ")
+  expect tester.state.round.elapsed / ticks.per_second == 14
+  tester.expect_words(["shift up"])
+}
+
 // The keys as README.md and each screen's last line give them.
 fn do_as_documented(edit state: Game, key: Str) {
   match (state.screen, key) {

@@ -3,7 +3,7 @@ import ./game { Game }
 import ./player { Player }
 import ./report { Report }
 import ./round { Stage }
-import ./upgrades { all_upgrades }
+import ./upgrades { Upgrades, all_upgrades }
 
 test "every blue ribbon can be won" {
   (stage, player) = each(
@@ -19,6 +19,13 @@ test "a coarse grind wins the noon rush, and a fine one wins when apples are sca
   fine = Player { fineness: 80, dregs: 450 }
   expect coarse.cups_in(:noon) >= fine.cups_in(:noon) + 5
   expect fine.cups_in(:evening) >= coarse.cups_in(:evening) + 5
+}
+
+test "at noon, sharp blades can grind too fine while the press drips, and cost cups" {
+  plain = Player { fineness: 30, dregs: 500 }
+  sharp = Player { ..plain, owns: Upgrades { has_blades: true } }
+  expect sharp.play(:noon, ticks: 1500).mill.press.pulp?.fineness == 100
+  expect plain.cups_in(:noon) >= sharp.cups_in(:noon) + 5
 }
 
 test "ignoring the gauge bursts cloths and costs cups" {

@@ -72,6 +72,18 @@ pub fn Tester.wait(edit self, time: Duration) {
   }
 }
 
+// Pedals by the marker alone, with a stroke whenever it's inside the green.
+pub fn Tester.pedal_until(edit self, shown: Str) {
+  while not @screen().contains(shown) {
+    expect @state.screen is :playing
+    if @screen().contains("▒█▒") {
+      @press(if @state.round.mill.bike.next_foot() is :left { "f" } else { "j" })
+    }
+
+    @wait(ticks.length)
+  }
+}
+
 // Skips the drawing, which is what makes `wait` slow.
 pub fn Tester.run_out_round(edit self) {
   while @state.screen is :playing { @state.tick() }
