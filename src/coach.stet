@@ -29,7 +29,7 @@ pub table Advice      | is_urgent: Bool | words: Str {
 
 const dregs = 2 * mill.cup
 
-// Last apples starts with this many crates. So few are likely to run out before the time does.
+// With this few crates, as in Last apples, the apples are likely to run out before the time does.
 const scarce_crates = 2
 
 // Two crates that are barely crushed can give 9 cups, which wins no ribbon in Last apples. Ground

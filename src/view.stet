@@ -116,8 +116,7 @@ fn handle_key(edit state: Game, key: tui.Key) -> Response {
 
   claim if key is :char('x') and not is_closing { identical(state, old state) }
 
-  // C has to stay unused, since a → whose bytes arrive apart reads as Esc, which pauses, and then
-  // C.
+  // C has to stay unused, since a → whose bytes arrive apart reads as Esc and then C.
   claim if key is :char('c') { identical(state, old state) }
 
   // No key adds, drops or changes a customer in a round that goes on, and only Tab moves one.
